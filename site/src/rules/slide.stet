@@ -1,0 +1,43 @@
+// A slide is a curve that a bead is sure to get down, and the time that it takes.
+import ./curve { Curve, Handle }
+import ./motion { Motion }
+import ./point { Point }
+
+// A bead that would take longer than this is as good as stranded.
+pub const longest_ride_ms = 15_000
+
+pub type RideMs = Int where 1 <= it <= longest_ride_ms
+
+pub type Slide { pub readonly shape: Curve, pub readonly ride_ms: RideMs, motion: Frozen<Motion> }
+  claim not @shape.would_strand()
+
+// The only way to make a slide. It's none if the shape would strand a bead.
+pub fn Slide.along(shape: Curve) -> Slide? {
+  claim if result is some(slide) { slide.shape == shape }
+
+  if shape.would_strand() { return none }
+  motion = Motion(shape)
+  ms = try (motion.total_seconds() * 1000.0).round().to_int()
+  Slide { shape, ride_ms: try RideMs.of(ms), motion: Frozen.of(motion) }
+}
+
+pub fn Slide.place_after(self, ms: Int) -> Point { @motion.place_after(F64(ms) / 1000.0) }
+
+// The slide with a handle pulled as far toward `target` as it can go without stranding a bead.
+pub fn Slide.bent_toward(self, handle: Handle, target: Point) -> Slide {
+  if Slide.along(@shape.pulled(handle, target)) is some(slide) { return slide }
+
+  from = @shape.at(handle.along)
+  var best = self, allowed = 0.0, refused = 1.0
+  for _ in 0..10 {
+    share = (allowed + refused) / 2.0
+    if Slide.along(@shape.pulled(handle, from.toward(target, share))) is some(slide) {
+      best = slide
+      allowed = share
+    } else {
+      refused = share
+    }
+  }
+
+  best
+}
