@@ -1,0 +1,74 @@
+// The hopper holds a line of beads, and drops them into a tray to a beat that quickens.
+import ./bead { Bead }
+
+pub const tray_size = 3
+
+const shortest_beat_ms = 600
+
+// After this many beats, the hopper is twice as fast as it began.
+const beats_to_double = 60
+
+pub table Pace | title: Str | first_beat_ms: Int {
+  gentle       | "Gentle"   | 3600
+  brisk        | "Brisk"    | 2400
+  frantic      | "Frantic"  | 1500
+}
+
+// How long a beat lasts, when `beats` have gone before it.
+pub fn beat_ms(pace: Pace, beats: Size) -> Int {
+  max(pace.first_beat_ms * beats_to_double / (beats_to_double + beats), shortest_beat_ms)
+}
+
+// The hopper never slows down, and no beat is over 2% shorter than the one before.
+pub proof fn speeds_up_gradually(pace: Pace, beats: Size, next: Size) {
+  require next == beats + 1
+  claim beat_ms(pace, next) <= beat_ms(pace, beats)
+  claim beat_ms(pace, next) * 100 >= beat_ms(pace, beats) * 98
+  claim beat_ms(pace, 60) * 2 == beat_ms(pace, 0)
+}
+
+pub type Hopper {
+  pub readonly pace: Pace,
+  // The first `in_tray` of these have dropped, and can be flicked in turn.
+  pub readonly line: List<Bead> = [],
+  pub readonly in_tray: Int = 0,
+  pub readonly taken: Size = 0,
+  beats: Size = 0,
+  ms_into_beat: Int = 0,
+}
+  claim 0 <= @in_tray <= tray_size and @in_tray <= @line.size
+
+pub fn Hopper.new(pace: Pace) -> Hopper { Hopper { pace } }
+
+pub fn Hopper.load(edit self, beads: [Bead]) { @line.extend(beads) }
+
+// The bead that's ready to be flicked.
+pub fn Hopper.front(self) -> Bead? {
+  if @in_tray > 0 { @line[0] } else { none }
+}
+
+pub fn Hopper.take_front(edit self) -> Bead? {
+  if @in_tray == 0 { return none }
+  @in_tray -= 1
+  @taken += 1
+  @line.remove(0)
+}
+
+// Whether the next bead to drop would find no room in the tray.
+pub fn Hopper.is_jammed(self) -> Bool { @in_tray == tray_size and @line.size > tray_size }
+
+pub fn Hopper.drop_bead(edit self) { @in_tray = min(@in_tray + 1, min(tray_size, @line.size)) }
+
+// Lets a millisecond pass, and returns true if a beat falls on it.
+pub fn Hopper.tick(edit self) -> Bool {
+  @ms_into_beat += 1
+  if @ms_into_beat < @beat_length() { return false }
+  @ms_into_beat = 0
+  @beats += 1
+  true
+}
+
+pub fn Hopper.beat_length(self) -> Int { beat_ms(@pace, @beats) }
+
+// How much of this beat has gone, from 0 to 1.
+pub fn Hopper.beat_progress(self) -> F64 { F64(@ms_into_beat) / F64(@beat_length()) }
