@@ -1,0 +1,142 @@
+// A whole game: the hopper, three bays, and the rail where finished necklaces hang.
+import random { Rng }
+import ./bay { Bay, Lane }
+import ./bead { Bead, Family }
+import ./hopper { Hopper, Pace }
+import ./jumble
+import ./necklace { Necklace }
+import ./slide { Slide }
+
+// The hopper shuts once this many necklaces are finished.
+pub const hooks = 9
+
+// The hopper is topped up whenever it holds fewer beads than this.
+const low_stock = 10
+
+pub data SlideId { family: Family, lane: Lane }
+
+// The slides are numbered from 1 to 9.
+pub fn SlideId.number(self) -> Int { Int(@family) * 3 + Int(@lane) + 1 }
+
+pub const all_slides: List<SlideId> =
+  Family.all.flat_map(family => Lane.all.map(lane => SlideId { family, lane }))
+
+// A landing comes with its necklace, on which it's the last bead.
+pub type Event = dropped | spilled(Bead) | landed(Necklace)
+
+pub type Game {
+  // The clock counts milliseconds.
+  pub readonly now: Int = 0,
+  pub readonly hopper: Hopper,
+  pub readonly rail: List<Necklace> = [],
+  bays: [Bay; 3],
+  rng: Rng,
+}
+  // No bead is ever left on a slide once its time is up.
+  claim every bay in @bays {
+    every rider in bay.riders { rider.lands_at > @now }
+  }
+
+pub fn Game.new(pace: Pace, seed: Int) -> Game {
+  var rng = random.new(seed)
+  bays = [Bay(:ember, edit rng), Bay(:ocean, edit rng), Bay(:meadow, edit rng)]
+  var game = Game { hopper: Hopper(pace), bays, rng }
+  game.restock()
+
+  // The first race needs two beads.
+  game.hopper.drop_bead()
+  game.hopper.drop_bead()
+  game
+}
+
+pub fn Game.bay(self, family: Family) -> read Bay { @bays[Int(family)] }
+
+pub fn Game.has_begun(self) -> Bool { @hopper.taken > 0 }
+
+pub fn Game.is_shut(self) -> Bool { @rail.size >= hooks }
+
+// Beads that are on their way when the hopper shuts still get to land.
+pub fn Game.is_over(self) -> Bool { @is_shut() and @bays.all(bay => bay.riders.is_empty()) }
+
+pub fn Game.next_bead(self) -> Bead? {
+  if @is_shut() { none } else { @hopper.front() }
+}
+
+pub fn Game.score(self) -> Int {
+  @rail.sum(hung => hung.points()) + @bays.sum(bay => bay.necklace.points())
+}
+
+// Sends the next bead down a slide, and returns false if there isn't one.
+pub fn Game.flick(edit self, onto: SlideId) -> Bool {
+  spec promised = (old self).bay(onto.family).preview(onto.lane, old @now)
+  claim result == ((old self).next_bead() is not none)
+  claim if result {
+    @bay(onto.family).riders[promised.ahead].lands_at == promised.lands_at
+      and (old self).next_bead() == @bay(onto.family).riders[promised.ahead].bead
+  }
+
+  if @is_shut() { return false }
+  bead = @hopper.take_front() else return false
+  @bays[Int(onto.family)].launch(bead, onto.lane, @now)
+  true
+}
+
+// Gives a slide a new shape, and returns false if it's occupied.
+pub fn Game.bend(edit self, id: SlideId, take bent: Slide) -> Bool {
+  claim result == not (old self).bay(id.family).is_occupied(id.lane)
+  claim result or identical(self, old self)
+
+  @bays[Int(id.family)].bend(id.lane, bent)
+}
+
+// Time passes a millisecond at a time, so the frame rate can't change what happens.
+pub fn Game.advance(edit self, ms: Int) -> List<Event> {
+  var events = List<Event>()
+  for _ in 0..ms {
+    @tick_bays(edit events)
+    if not @is_shut() and @hopper.tick() { @drop_bead(edit events) }
+  }
+
+  events
+}
+
+fn Game.tick_bays(edit self, edit events: List<Event>) {
+  @now += 1
+  for i in 0..3 {
+    while @bays[i].land(@now, edit @rng) is some(strung) {
+      if strung.is_finished() { @rail.push(strung) }
+      events.push(:landed(strung))
+    }
+  }
+}
+
+// If the tray is full, its front bead is pushed out onto its own bay's gold slide.
+fn Game.drop_bead(edit self, edit events: List<Event>) {
+  @restock()
+  if @hopper.is_jammed() and @next_bead() is some(bead) {
+    _ = @flick(SlideId { family: bead.family, lane: :gold })
+    events.push(:spilled(bead))
+  }
+
+  if @hopper.line.size > @hopper.in_tray { events.push(:dropped) }
+  @hopper.drop_bead()
+}
+
+// Handfuls go to the bays at random, but not to the same bay twice running if that can be helped.
+fn Game.restock(edit self) {
+  while @hopper.line.size < low_stock {
+    needy = Family.all.filter(family => not @undealt(family).is_empty())
+    others = needy.filter(family => @hopper.line.last()?.family != family)
+    family = @rng.choice(if others.is_empty() { needy } else { others }) else return
+    @hopper.load(jumble.handful(@undealt(family), @bay(family).necklace.level, edit @rng))
+  }
+}
+
+// The end of a necklace's pattern, for which no bead is on its way. It goes by counts, so the deal
+// falls back into step by itself after a bead is sent to the wrong bay.
+fn Game.undealt(self, family: Family) -> List<Bead> {
+  bay = @bay(family)
+  coming = bay.riders.size + @hopper.line.count(bead => bead.family == family)
+  pattern = bay.necklace.pattern
+  pattern[min(bay.necklace.threaded.size + coming, pattern.size)..]
+}
