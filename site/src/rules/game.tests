@@ -67,3 +67,64 @@ fn kept_promise(event: Event) -> Promise? {
   last = try strung.threaded.last()
   Promise { family: strung.family, bead: last.bead, at: last.landed_at }
 }
+
+// Where each of a family's beads in the hopper belongs, when `sent` places are already seen to.
+fn places_in_line(game: Game, family: Family, sent: [Int]) -> List<Int> {
+  var places = List<Int>()
+  for bead in game.hopper.line {
+    for place, wanted in game.bay(family).necklace.pattern {
+      if wanted != bead or sent.has(place) or places.has(place) { continue }
+      places.push(place)
+      break
+    }
+  }
+
+  places
+}
+
+// A good player gathers the beads that have to overtake this one, and then gives it a slower slide
+// than theirs. It's none while the player would rather wait.
+fn good_lane(game: Game, family: Family, places: [Int], sent: [Int]) -> Lane? {
+  passing = places.filter(place => place < places[0])
+  last_passer = places.find_last_where(place => place < places[0]) else 0
+  is_pressed = game.hopper.is_jammed() and game.hopper.beat_progress() > 0.55
+  if last_passer >= game.hopper.in_tray and not is_pressed { return none }
+
+  lane: Lane = if passing.is_empty() {
+    :copper
+  } else if passing == passing.sorted() {
+    :gold
+  } else {
+    :silver
+  }
+
+  bay = game.bay(family)
+  lands_in = bay.necklace.threaded.size + bay.preview(lane, game.now).ahead
+  if lands_in == sent.count(place => place < places[0]) { lane } else { none }
+}
+
+test "at four flicks a second, a good player makes nine flawless necklaces at any pace" {
+  set_time_limit(120s)
+  var game = Game(each(Pace.gentle, Pace.brisk, Pace.frantic), each(0..6))
+  for family in Family.all {
+    for (lane, shape) in [
+      (Lane.gold, Curve(110, 36, 220, 90)),
+      (Lane.silver, Curve(110, 26, 220, 80)),
+    ] {
+      expect game.bend(SlideId { family, lane }, Slide.along(shape) else panic("it's downhill"))
+    }
+  }
+
+  var sent_by_necklace = Map<(Family, Int), List<Int>>()
+  while not game.is_over() {
+    _ = game.advance(250)
+    family = game.next_bead()?.family else continue
+    edit sent = sent_by_necklace.get_or_insert((family, game.bay(family).necklace.level), [])
+    places = places_in_line(game, family, sent)
+    lane = good_lane(game, family, places, sent) else continue
+    expect game.flick(SlideId { family, lane })
+    sent.push(places[0])
+  }
+
+  expect game.rail.size >= 9 and game.rail.all(hung => hung.is_flawless())
+}
