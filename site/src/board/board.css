@@ -1,0 +1,19 @@
+.board {
+  display: block;
+  width: 100%;
+  font-variant-numeric: tabular-nums;
+  user-select: none;
+  -webkit-user-select: none;
+}
+
+.cushion {
+  fill: color-mix(in srgb, var(--glow) 6%, #171230);
+  stroke: var(--glow);
+  stroke-opacity: 0.16;
+  stroke-width: 2;
+  transition: fill 0.2s, stroke-opacity 0.2s;
+}
+
+.wanting .cushion { fill: color-mix(in srgb, var(--glow) 13%, #171230); stroke-opacity: 0.85 }
+.bay-name { fill: var(--glow); font: italic 22px var(--font-heading) }
+.eyelet { fill: var(--night); stroke: var(--cream); stroke-width: 3 }

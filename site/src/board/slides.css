@@ -1,0 +1,14 @@
+path { fill: none; stroke-linecap: round }
+
+.shadow { stroke: #0000004d; stroke-width: 5 }
+.wire { stroke: var(--metal); stroke-width: 4.5 }
+.gleam { stroke: #ffffff80; stroke-width: 1 }
+.rider { pointer-events: none }
+
+.slide-button { cursor: pointer; outline: none }
+.slide-button rect { fill: #130f26b3; stroke: var(--metal); stroke-opacity: 0.4 }
+.slide-button circle { fill: var(--metal) }
+.slide-button path { stroke: var(--metal); stroke-width: 2; vector-effect: non-scaling-stroke }
+.slide-button:focus-visible rect { stroke: white; stroke-opacity: 1; stroke-width: 2.5 }
+.key { fill: var(--night); font-size: 14px; font-weight: 700; text-anchor: middle }
+.trip { fill: var(--cream); font-size: 14px; font-weight: 600; text-anchor: end }

@@ -1,0 +1,60 @@
+// A bay's slides, the buttons that flick onto them, and the beads that ride them.
+import ../rules/bay { Bay, Rider, hop_ms }
+import ../rules/curve
+import ../rules/game { SlideId }
+import ../rules/point { Point }
+import ../session
+import ./beads { GlassBead }
+import ./drawing { move_to, path_of, progress, seconds }
+
+const hop_height = 50.0
+
+pub view Wire(id: SlideId) {
+  live shape = session.current.bay(id.family).slide(id.lane).shape
+  live path = path_of(@shape)
+
+  <g class="slide {id.lane.name}">
+    <path class="shadow" d={@path} transform="translate(0 5)"/>
+    <path class="wire" d={@path}/>
+    <path class="gleam" d={@path} transform="translate(0 -1)"/>
+  </g>
+}
+
+pub view SlideButton(id: SlideId) {
+  live shape = session.current.bay(id.family).slide(id.lane).shape
+  live trip_ms = session.current.bay(id.family).trip_ms(id.lane)
+
+  <g
+    class="slide-button {id.lane.name}"
+    role="button"
+    tabindex="0"
+    aria-label="Flick onto slide {id.number()}"
+    aria-description="{id.family.title}'s {id.lane.name} slide, {seconds(@trip_ms)}"
+    on.click={session.flick(id)}
+    on.keydown.enter={session.flick(id)}
+    on.keydown.space.prevent={session.flick(id)}
+  >
+    <rect width="104" height="36" rx="18"/>
+    <circle cx="18" cy="18" r="11"/>
+    <text class="key" x="18" y="23">"{id.number()}"</text>
+    <path d={path_of(@shape)} transform="translate(34 11) scale(0.055 0.085)"/>
+    <text class="trip" x="96" y="23">{seconds(@trip_ms)}</text>
+  </g>
+}
+
+// `tray` is where a bead hops from, as seen from this bay.
+pub view Riders(track: Bay, now: Int, tray: Point) {
+  for turn, rider in track.riders key turn {
+    <g class="rider" data-turn={turn} transform={move_to(place_of(rider, track, now, tray))}>
+      <GlassBead kind={rider.bead}/>
+    </g>
+  }
+}
+
+fn place_of(rider: Rider, track: Bay, now: Int, tray: Point) -> Point {
+  elapsed = now - rider.flicked_at
+  if elapsed >= hop_ms { return track.slide(rider.lane).place_after(elapsed - hop_ms) }
+
+  share = progress(elapsed, hop_ms)
+  tray.toward(curve.start, share).minus(Point(0.0, hop_height * 4.0 * share * (1.0 - share)))
+}

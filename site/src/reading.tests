@@ -1,0 +1,31 @@
+// Helpers that read the page back, as a player would see it.
+import test_tabs { BrowserTab, css }
+import ./rules/point { Point }
+
+pub fn attribute(tab: BrowserTab, selector: Str, name: Str) -> Text {
+  tab.attribute(css(selector), name) else panic("{selector} has no {name}")
+}
+
+// The numbers in a path or a transform.
+pub fn numbers_in(text: Str) -> List<F64> {
+  text.replace("(", " ").replace(")", " ").split(' ').list().filter_map(word => word.to_float())
+}
+
+pub fn place_of(tab: BrowserTab, selector: Str) -> Point {
+  numbers = numbers_in(attribute(tab, selector, "transform"))
+  Point(numbers[0], numbers[1])
+}
+
+// The bead in each element that matches, where the elements are numbered by the attribute `index`.
+pub fn beads_in(tab: BrowserTab, selector: Str, index: Str) -> List<Text> {
+  var beads = List<Text>()
+  for i in 0..tab.count(css(selector)) {
+    beads.push(attribute(tab, "{selector}[{index}='{i}'] .bead", "data-bead"))
+  }
+
+  beads
+}
+
+pub fn tray(tab: BrowserTab) -> List<Text> { beads_in(tab, ".dropped", "data-position") }
+
+pub fn flick(tab: BrowserTab, slide: Int) { tab.click("Flick onto slide {slide}") }
