@@ -4,8 +4,13 @@ main {
   min-height: 100dvh;
 }
 
-header { padding: 0.6rem 1.25rem }
-h1 { font-size: 1.5rem; font-style: italic; font-weight: 500 }
+header { display: flex; align-items: center; gap: 1.5rem; padding: 0.6rem 1.25rem }
+h1 { font-size: 1.5rem; font-style: italic; font-weight: 500; margin-right: auto }
+dl { display: flex; gap: 1.5rem }
+dl div { display: flex; align-items: baseline; gap: 0.5rem }
+dt { color: var(--dim); font-size: 0.85rem; white-space: nowrap }
+dd { margin: 0; font-size: 1.3rem; font-weight: 700; font-variant-numeric: tabular-nums }
+#score { min-width: 3ch; color: var(--brass) }
 
 /* The board is as large as will fit without scrolling. */
 .stage {

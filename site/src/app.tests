@@ -1,5 +1,5 @@
-import test_tabs { css, open_tab, wait }
-import ./reading { beads_in, flick, place_of, tray }
+import test_tabs { becomes_true, css, open_tab, wait }
+import ./reading { beads_in, flick, flick_onto, lit_bay, pattern, place_of, threaded, tray }
 
 with test_tabs
 
@@ -49,4 +49,60 @@ test "a full tray gives a warning, and then spills" {
   front = tray(tab)[..1]
   wait(3s)
   expect beads_in(tab, ".rider", "data-turn") == front
+}
+
+test "a bead on the swoop overtakes one on the straight slide, and both land right" {
+  tab = open_tab("/")
+  bay = lit_bay(tab)
+  wanted = pattern(tab, bay)[..2]
+  expect tray(tab) == wanted.reversed()
+  flick_onto(tab, bay, :gold)
+  wait(500ms)
+  flick_onto(tab, bay, :copper)
+  wait(4s)
+  expect threaded(tab, bay) == wanted and tab.count(css(".mistake")) == 0
+  expect tab.texts(css("#score")) == ["25"]
+  expect place_of(tab, ".threaded[data-place='0']")
+    == place_of(tab, ".{bay.name} .slot[data-place='0']")
+}
+
+test "beads that share a slide keep the hopper's order, and are marked as mistakes" {
+  tab = open_tab("/")
+  (bay, sent) = (lit_bay(tab), tray(tab))
+  flick_onto(tab, bay, :copper)
+  flick_onto(tab, bay, :copper)
+  wait(4s)
+  expect threaded(tab, bay) == sent and tab.count(css(".mistake")) == 2
+  expect tab.texts(css("#score")) == ["0"]
+}
+
+test "a finished necklace hangs on the rail with its mistakes, and a longer one takes its place" {
+  tab = open_tab("/")
+  tab.set_frame_rate(5)
+  wanted = pattern(tab, :ember)
+  var sent = List<Text>()
+  for _ in wanted {
+    expect becomes_true(4s, () => not tray(tab).is_empty())
+    sent.push(tray(tab)[0])
+    flick(tab, 3)
+  }
+
+  wait(5s)
+  expect beads_in(tab, ".hung", "data-place") == sent
+  wrong = [0, 1, 2, 3, 4, 5].filter(place => sent[place] != wanted[place])
+  expect tab.texts(css(".hanging")) == ["{wrong.size} wrong"]
+  for place in 0..6 {
+    expect (tab.count(css(".hung[data-place='{place}'] .mistake")) == 1) == wrong.has(place)
+  }
+
+  expect pattern(tab, :ember).size == 8 and threaded(tab, :ember).is_empty()
+}
+
+test "the hopper's rate climbs" {
+  tab = open_tab("/")
+  tab.set_frame_rate(5)
+  expect tab.texts(css("#rate")) == ["17"]
+  flick(tab, 1)
+  wait(40s)
+  expect tab.texts(css("#rate")) == ["20"]
 }

@@ -1,5 +1,7 @@
 // Helpers that read the page back, as a player would see it.
 import test_tabs { BrowserTab, css }
+import ./rules/bay { Lane }
+import ./rules/bead { Family }
 import ./rules/point { Point }
 
 pub fn attribute(tab: BrowserTab, selector: Str, name: Str) -> Text {
@@ -29,3 +31,24 @@ pub fn beads_in(tab: BrowserTab, selector: Str, index: Str) -> List<Text> {
 pub fn tray(tab: BrowserTab) -> List<Text> { beads_in(tab, ".dropped", "data-position") }
 
 pub fn flick(tab: BrowserTab, slide: Int) { tab.click("Flick onto slide {slide}") }
+
+pub fn pattern(tab: BrowserTab, family: Family) -> List<Text> {
+  List.filled_by(
+    tab.count(css(".{family.name} .slot")),
+    place => attribute(tab, ".{family.name} .slot[data-place='{place}'] .wanted", "data-bead"),
+  )
+}
+
+pub fn threaded(tab: BrowserTab, family: Family) -> List<Text> {
+  beads_in(tab, ".{family.name} .threaded", "data-place")
+}
+
+// The bay that's lit up for the front bead.
+pub fn lit_bay(tab: BrowserTab) -> Family {
+  Family.all.first_where(family => tab.count(css(".wanting.{family.name}")) == 1)
+    else panic("no bay is lit")
+}
+
+pub fn flick_onto(tab: BrowserTab, family: Family, lane: Lane) {
+  tab.click(css(".{family.name} .slide-button.{lane.name}"))
+}

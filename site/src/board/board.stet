@@ -8,6 +8,8 @@ import ./beads { Gloss }
 import ./drawing { move_to }
 import ./hopper_view { HopperView }
 import ./layout { wide }
+import ./necklace_view { NecklaceView }
+import ./rail { Rail }
 import ./slides { Riders, SlideButton, Wire }
 
 pub view Board() {
@@ -20,6 +22,7 @@ pub view Board() {
     <defs><Gloss/></defs>
     for family in Family.all { <BayView family={family}/> }
     <g transform={move_to(wide.hopper)}><HopperView supply={session.current.hopper}/></g>
+    <Rail finished={session.current.rail} now={session.current.now} plan={wide}/>
 
     // The riders come last, so that a bead hops over the other bays and not under them.
     for family in Family.all {
@@ -36,6 +39,7 @@ pub view Board() {
 
 view BayView(family: Family) {
   live is_wanting = session.current.next_bead()?.family == family
+  live strung = session.current.bay(family).necklace
 
   <g
     class="bay {family.name}"
@@ -46,6 +50,7 @@ view BayView(family: Family) {
   >
     <rect class="cushion" x="-34" y="-66" width="408" height="400" rx="24"/>
     <text class="bay-name" x="-12" y="186">{family.title}</text>
+    <NecklaceView key={@strung.level} strung={@strung} now={session.current.now}/>
     for lane in Lane.all {
       id = SlideId { family, lane }
       <Wire id={id}/>
