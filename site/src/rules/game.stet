@@ -132,11 +132,14 @@ fn Game.restock(edit self) {
   }
 }
 
-// The end of a necklace's pattern, for which no bead is on its way. It goes by counts, so the deal
+// How many of a necklace's places have a bead, or one on its way. It goes by counts, so the deal
 // falls back into step by itself after a bead is sent to the wrong bay.
-fn Game.undealt(self, family: Family) -> List<Bead> {
+pub fn Game.dealt_count(self, family: Family) -> Int {
   bay = @bay(family)
   coming = bay.riders.size + @hopper.line.count(bead => bead.family == family)
-  pattern = bay.necklace.pattern
-  pattern[min(bay.necklace.threaded.size + coming, pattern.size)..]
+  min(bay.necklace.threaded.size + coming, bay.necklace.pattern.size)
+}
+
+fn Game.undealt(self, family: Family) -> List<Bead> {
+  @bay(family).necklace.pattern[@dealt_count(family)..]
 }

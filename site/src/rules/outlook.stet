@@ -1,0 +1,41 @@
+// What the preview says of the next bead: where it's wanted, and how a slide would serve it.
+import ./bay { Preview }
+import ./bead { Bead }
+import ./game { Game, SlideId }
+
+// A bead that's `early` comes right if that many others overtake it. One that's `spare` has lost
+// its place to a mistake, and one that's `astray` is in another family's bay.
+pub type Fit = right | early(Int) | late | spare | astray
+
+// `place` is where the bead would be threaded, counting from 0, unless a later one overtook it.
+pub data Outlook { slide: SlideId, bead: Bead, trip_ms: Int, place: Int, overtakes: Int, fit: Fit }
+
+// The place in its own necklace that the next bead was dealt for. Beads of the same kind that are
+// behind it in the hopper account for the later places that want that kind.
+pub fn wanted_place(game: Game) -> Int? {
+  bead = try game.next_bead()
+  strung = game.bay(bead.family).necklace
+  var followers = game.hopper.line[1..].count(other => other == bead)
+  for place in reverse strung.threaded.size..game.dealt_count(bead.family) {
+    if strung.pattern[place] != bead { continue }
+    if followers == 0 { return place }
+    followers -= 1
+  }
+
+  none
+}
+
+pub fn outlook_for(game: Game, slide: SlideId) -> Outlook? {
+  bead = try game.next_bead()
+  bay = game.bay(slide.family)
+  Preview { lands_at, ahead, overtakes } = bay.preview(slide.lane, game.now)
+  place = bay.necklace.threaded.size + ahead
+  fit = if bead.family == slide.family { fit_of(game, bead, place) } else { Fit.astray }
+  Outlook { slide, bead, trip_ms: lands_at - game.now, place, overtakes, fit }
+}
+
+fn fit_of(game: Game, bead: Bead, place: Int) -> Fit {
+  if game.bay(bead.family).necklace.pattern.get(place) == bead { return :right }
+  wanted = wanted_place(game) else return :spare
+  if wanted > place { :early(wanted - place) } else { :late }
+}
