@@ -4,6 +4,7 @@
 
 :root {
   --font-heading: "Iowan Old Style", Palatino, Georgia, "Liberation Serif", serif;
+  color-scheme: dark;
   --radius: 12px;
   --night: #130f26;
   --velvet: #2b2152;
@@ -14,10 +15,15 @@
   --wrong: #ff6b78;
 }
 
-body {
+main.dark {
   color: var(--cream);
   background: radial-gradient(ellipse 90% 80% at 50% 30%, var(--velvet), var(--night)) fixed var(--night);
 }
+
+.calm { --mood: var(--cream) }
+.good { --mood: var(--right) }
+.hopeful { --mood: var(--brass) }
+.bad { --mood: var(--wrong) }
 
 /* Whatever belongs to a slide takes its metal, and whatever belongs to a bay takes its glow. */
 .silver { --metal: #cdd8ee }

@@ -5,7 +5,7 @@ main {
 }
 
 header { display: flex; align-items: center; gap: 1.5rem; padding: 0.6rem 1.25rem }
-h1 { font-size: 1.5rem; font-style: italic; font-weight: 500; margin-right: auto }
+h1 { font-size: 1.5rem; font-style: italic; font-weight: 500; margin: 0 auto 0 0 }
 dl { display: flex; gap: 1.5rem }
 dl div { display: flex; align-items: baseline; gap: 0.5rem }
 dt { color: var(--dim); font-size: 0.85rem; white-space: nowrap }
@@ -15,6 +15,7 @@ dd { margin: 0; font-size: 1.3rem; font-weight: 700; font-variant-numeric: tabul
 /* The board is as large as will fit without scrolling. */
 .stage {
   position: relative;
+  container-type: inline-size;
   place-self: center;
   width: min(100%, (100dvh - 3.75rem) * 1280 / 730);
 }

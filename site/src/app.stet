@@ -1,5 +1,6 @@
 import site
 import ./board/board { Board }
+import ./coach { Coach }
 import ./session
 
 const config = site.Config { base: "./" }
@@ -10,7 +11,7 @@ view Page() {
       <h1>"Beads in the Right Order"</h1>
       <Figures/>
     </header>
-    <div class="stage"><Board/></div>
+    <div class="stage"><Board/><Coach/></div>
   </main>
 }
 

@@ -52,3 +52,11 @@ pub fn lit_bay(tab: BrowserTab) -> Family {
 pub fn flick_onto(tab: BrowserTab, family: Family, lane: Lane) {
   tab.click(css(".{family.name} .slide-button.{lane.name}"))
 }
+
+// Points at a place that's measured from the top of a bay's slides.
+pub fn point_in(tab: BrowserTab, family: Family, x: F64, y: F64) {
+  origin = place_of(tab, ".bay.{family.name}")
+  tab.point_at(css(".board"), origin.x + x, origin.y + y)
+}
+
+pub fn coaching(tab: BrowserTab) -> List<Text> { tab.texts(css(".coach > *")) }

@@ -2,9 +2,14 @@
   display: block;
   width: 100%;
   font-variant-numeric: tabular-nums;
+  touch-action: none;
   user-select: none;
   -webkit-user-select: none;
 }
+
+.aiming { cursor: pointer }
+.carried, .tether { pointer-events: none }
+.tether { stroke: var(--dim); stroke-width: 3; stroke-dasharray: 0.1 9; stroke-linecap: round }
 
 .cushion {
   fill: color-mix(in srgb, var(--glow) 6%, #171230);

@@ -1,16 +1,25 @@
 // The whole picture.
+import ../hand
 import ../rules/bay { Lane }
 import ../rules/bead { Family }
 import ../rules/curve
 import ../rules/game { SlideId }
+import ../rules/outlook { Outlook, wanted_place }
+import ../rules/point { Point }
 import ../session
-import ./beads { Gloss }
-import ./drawing { move_to }
+import ./beads { GlassBead, Gloss }
+import ./drawing { move_to, pair }
 import ./hopper_view { HopperView }
 import ./layout { wide }
 import ./necklace_view { NecklaceView }
+import ./preview { Arrivals, Strobe }
 import ./rail { Rail }
 import ./slides { Riders, SlideButton, Wire }
+
+// An event gives pixels on the screen, and the board may be drawn at any size.
+fn place_of(event: PointerEvent) -> Point {
+  Point(event.x, event.y).times(wide.width / event.width)
+}
 
 pub view Board() {
   <svg
@@ -18,6 +27,12 @@ pub view Board() {
     viewBox="0 0 {wide.width} {wide.height}"
     role="group"
     aria-label="The workbench"
+    class.aiming={hand.preview is not none}
+    on.pointerdown={if event.button == 0 { hand.press(wide, event.id, place_of(event)) }}
+    on.pointermove={hand.move(wide, event.id, place_of(event))}
+    on.pointerup={hand.release(event.id)}
+    on.pointerleave={hand.look_away()}
+    on.pointercancel={hand.let_go()}
   >
     <defs><Gloss/></defs>
     for family in Family.all { <BayView family={family}/> }
@@ -34,12 +49,18 @@ pub view Board() {
         />
       </g>
     }
+    if hand.carried_to is some(place) and session.current.next_bead() is some(kind) {
+      <path class="tether" d="M {pair(wide.hopper)} L {pair(place)}"/>
+      <g class="carried" transform={move_to(place)}><GlassBead kind={kind}/></g>
+    }
   </svg>
 }
 
 view BayView(family: Family) {
   live is_wanting = session.current.next_bead()?.family == family
   live strung = session.current.bay(family).necklace
+  live wanted: Int? = if @is_wanting { wanted_place(session.current) } else { none }
+  live aimed: Outlook? = if hand.aim?.family == family { hand.preview } else { none }
 
   <g
     class="bay {family.name}"
@@ -50,13 +71,17 @@ view BayView(family: Family) {
   >
     <rect class="cushion" x="-34" y="-66" width="408" height="400" rx="24"/>
     <text class="bay-name" x="-12" y="186">{family.title}</text>
-    <NecklaceView key={@strung.level} strung={@strung} now={session.current.now}/>
+    <NecklaceView key={@strung.level} strung={@strung} wanted={@wanted} now={session.current.now}/>
     for lane in Lane.all {
       id = SlideId { family, lane }
       <Wire id={id}/>
-      <g transform="translate({34 + Int(lane) * 111} -54)"><SlideButton id={id}/></g>
+      <g transform={move_to(wide.button(id).minus(wide.bay(family)))}><SlideButton id={id}/></g>
     }
     <circle class="eyelet" r="8" transform={move_to(curve.start)}/>
     <circle class="eyelet" r="8" transform={move_to(curve.finish)}/>
+    if @aimed is some(seen) {
+      <Strobe ride={session.current.slide(seen.slide)} kind={seen.bead}/>
+    }
+    <Arrivals track={session.current.bay(family)} now={session.current.now} aimed={@aimed}/>
   </g>
 }

@@ -1,7 +1,15 @@
 // Where things go on the board. A bay is drawn from the top of its slides, and the hopper from its
 // front bead.
 import ../rules/bead { Family }
+import ../rules/game { Game, SlideId, all_slides }
 import ../rules/point { Point }
+
+pub const button_width = 104.0
+pub const button_height = 36.0
+
+// How near the pointer has to be to a thing, to be on it.
+const slide_reach = 40.0
+const tray_reach = 40.0
 
 pub data Layout {
   width: F64,
@@ -23,4 +31,27 @@ pub const wide: Layout = Layout {
 
 pub fn Layout.bay(self, family: Family) -> Point {
   @first_bay.plus(@bay_step.times(F64(Int(family))))
+}
+
+// The top left corner of a slide's button.
+pub fn Layout.button(self, id: SlideId) -> Point {
+  @bay(id.family).plus(Point(34.0 + 111.0 * F64(Int(id.lane)), -54.0))
+}
+
+pub fn Layout.is_on_tray(self, place: Point) -> Bool { place.distance_to(@hopper) < tray_reach }
+
+// The slide whose button is at `place`, or else the nearest one that's within reach.
+pub fn Layout.slide_at(self, game: Game, place: Point) -> SlideId? {
+  if all_slides.first_where(id => @is_on_button(id, place)) is some(id) { return id }
+  nearest = try all_slides.min_by(id => @distance_to_slide(game, id, place))
+  if @distance_to_slide(game, nearest, place) < slide_reach { nearest } else { none }
+}
+
+fn Layout.is_on_button(self, id: SlideId, place: Point) -> Bool {
+  inside = place.minus(@button(id))
+  0.0 <= inside.x <= button_width and 0.0 <= inside.y <= button_height
+}
+
+fn Layout.distance_to_slide(self, game: Game, id: SlideId, place: Point) -> F64 {
+  game.slide(id).shape.distance_to(place.minus(@bay(id.family)))
 }

@@ -1,4 +1,5 @@
 .thread { fill: none; stroke: #f7eedb99; stroke-width: 1.5 }
+.target { fill: #ffffff24; stroke: white; stroke-width: 1.5; stroke-dasharray: 4 4.25 }
 .knot { fill: var(--cream) }
 
 text { fill: var(--dim); font-size: 12px; text-anchor: middle }

@@ -4,7 +4,8 @@ import ./beads { GlassBead, MistakeMark, WantedBead }
 import ./drawing { ease_out, move_to, progress }
 import ./thread
 
-pub view NecklaceView(strung: Necklace, now: Int) {
+// `wanted` is the place that the next bead was dealt for.
+pub view NecklaceView(strung: Necklace, wanted: Int?, now: Int) {
   live length = strung.pattern.size
   live needs = strung.pattern[strung.threaded.size..].map(bead => bead.name).join(", ")
 
@@ -14,8 +15,9 @@ pub view NecklaceView(strung: Necklace, now: Int) {
     <g class.fresh={strung.level > 0}>
       for place, bead in strung.pattern key place {
         <g class="slot" data-place={place} transform={move_to(thread.spot(place, @length))}>
+          if wanted == place { <circle class="target" r="21"/> }
           <g class.filled={place < strung.threaded.size}><WantedBead kind={bead}/></g>
-          <text y="32" class.next={place == strung.threaded.size}>"{place + 1}"</text>
+          <text y="35" class.next={place == strung.threaded.size}>"{place + 1}"</text>
         </g>
       }
     </g>

@@ -1,4 +1,5 @@
 // A bay's slides, the buttons that flick onto them, and the beads that ride them.
+import ../hand
 import ../rules/bay { Bay, Rider, hop_ms }
 import ../rules/curve
 import ../rules/game { SlideId }
@@ -6,14 +7,16 @@ import ../rules/point { Point }
 import ../session
 import ./beads { GlassBead }
 import ./drawing { move_to, path_of, progress, seconds }
+import ./layout { button_height, button_width }
 
 const hop_height = 50.0
 
 pub view Wire(id: SlideId) {
-  live shape = session.current.bay(id.family).slide(id.lane).shape
+  live shape = session.current.slide(id).shape
   live path = path_of(@shape)
 
-  <g class="slide {id.lane.name}">
+  <g class="slide {id.lane.name}" class.aimed={hand.aim == id}>
+    <path class="halo" d={@path}/>
     <path class="shadow" d={@path} transform="translate(0 5)"/>
     <path class="wire" d={@path}/>
     <path class="gleam" d={@path} transform="translate(0 -1)"/>
@@ -21,20 +24,24 @@ pub view Wire(id: SlideId) {
 }
 
 pub view SlideButton(id: SlideId) {
-  live shape = session.current.bay(id.family).slide(id.lane).shape
+  live shape = session.current.slide(id).shape
   live trip_ms = session.current.bay(id.family).trip_ms(id.lane)
 
   <g
     class="slide-button {id.lane.name}"
+    class.aimed={hand.aim == id}
     role="button"
     tabindex="0"
     aria-label="Flick onto slide {id.number()}"
     aria-description="{id.family.title}'s {id.lane.name} slide, {seconds(@trip_ms)}"
+    on.focus={hand.aim_at(id)}
+    on.blur={hand.look_away()}
+    on.pointerdown={event.stop_propagation()}
     on.click={session.flick(id)}
     on.keydown.enter={session.flick(id)}
     on.keydown.space.prevent={session.flick(id)}
   >
-    <rect width="104" height="36" rx="18"/>
+    <rect width={button_width} height={button_height} rx="18"/>
     <circle cx="18" cy="18" r="11"/>
     <text class="key" x="18" y="23">"{id.number()}"</text>
     <path d={path_of(@shape)} transform="translate(34 11) scale(0.055 0.085)"/>

@@ -41,6 +41,16 @@ pub fn Control.point(self) -> Point { Point(F64(@x), F64(@y)) }
 
 pub fn Curve.at(self, t: F64) -> Point { bezier(start, @upper.point(), @lower.point(), finish, t) }
 
+// This is good to a few units, which is enough for a pointer.
+pub fn Curve.distance_to(self, place: Point) -> F64 {
+  var nearest = F64.infinity()
+  for step in 0..=60 {
+    nearest = min(nearest, @at(F64(step) / 60.0).distance_to(place))
+  }
+
+  nearest
+}
+
 // The curve with one handle pulled to `target`, or as near to it as the bay allows.
 pub fn Curve.pulled(self, handle: Handle, target: Point) -> Curve {
   shift = target.minus(@at(handle.along)).times(leverage)

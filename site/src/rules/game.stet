@@ -51,6 +51,8 @@ pub fn Game.new(pace: Pace, seed: Int) -> Game {
 
 pub fn Game.bay(self, family: Family) -> read Bay { @bays[Int(family)] }
 
+pub fn Game.slide(self, id: SlideId) -> read Slide { @bay(id.family).slide(id.lane) }
+
 pub fn Game.has_begun(self) -> Bool { @hopper.taken > 0 }
 
 pub fn Game.is_shut(self) -> Bool { @rail.size >= hooks }

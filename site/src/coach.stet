@@ -1,0 +1,16 @@
+import ./advice
+import ./hand
+import ./session
+
+pub view Coach() {
+  live said = if hand.preview is some(seen) {
+    advice.on_preview(seen)
+  } else {
+    advice.on_next_bead(session.current)
+  }
+
+  <p class="coach {@said.mood.name}" role="status">
+    <strong>{@said.headline}</strong>
+    <span>{@said.detail}</span>
+  </p>
+}
