@@ -1,7 +1,7 @@
 // The words beside the hopper, which say what the next bead needs and what a slide would do with
 // it.
 import ./board/drawing { seconds }
-import ./rules/game { Game }
+import ./rules/game { Game, SlideId }
 import ./rules/outlook { Outlook, wanted_place }
 
 pub type Mood = calm | good | hopeful | bad
@@ -27,7 +27,7 @@ pub fn on_next_bead(game: Game) -> Advice {
   bay = game.bay(bead.family)
   last_in_line = bay.necklace.threaded.size + bay.riders.size
   detail = if not game.has_begun() {
-    "It has come early, so buy it time. Drag it onto {bead.family.title}'s shallow silver slide to begin."
+    "Drag it onto the shallow silver slide in the lit bay. Then send the {game.hopper.line[1].name} down the copper swoop to overtake it."
   } else if place > last_in_line {
     "It has come early, so buy it time on a slow slide."
   } else if place < last_in_line {
@@ -39,20 +39,42 @@ pub fn on_next_bead(game: Game) -> Advice {
   Advice { headline: "{bead.family.title} wants this {bead.name} in place {place + 1}.", detail }
 }
 
-pub fn on_preview(seen: Outlook) -> Advice {
+pub fn on_preview(game: Game, seen: Outlook) -> Advice {
+  landing = "in place {seen.place + 1}, after {seconds(seen.trip_ms)}"
   passing = if seen.overtakes > 0 { "Overtakes {seen.overtakes} and lands" } else { "Lands" }
   detail: Text = match seen.fit {
     :right => "That's just where a {seen.bead.name} goes."
     :early(count) => "It comes right if you send {count.with_noun("bead")} past it."
-    :late => "That's too late. It needs a quicker slide."
+    :late => "That's too late for its own place."
     :spare => spare_detail
-    :astray => "That's the wrong necklace. This {seen.bead.name} is {seen.bead.family.title}'s."
+    // The pointer is often just resting in the last bead's bay, so lead with where to go.
+    :astray => return Advice {
+      ..on_next_bead(game),
+      detail: "On this slide it would spoil {seen.slide.family.title}'s necklace {landing}.",
+    }
   }
 
-  Advice {
-    headline: "{passing} in place {seen.place + 1}, after {seconds(seen.trip_ms)}.",
-    detail,
-    mood: mood_of(seen),
+  Advice { headline: "{passing} {landing}.", detail, mood: mood_of(seen) }
+}
+
+pub fn on_bending(game: Game, slide: SlideId, is_refused: Bool) -> Advice {
+  if game.is_occupied(slide) {
+    Advice {
+      headline: "Slide {slide.number()} is in use.",
+      detail: "You can bend it once it's empty.",
+      mood: :bad,
+    }
+  } else if is_refused {
+    Advice {
+      headline: "That would strand a bead.",
+      detail: "A slide can't be so flat, or climb as high as its start.",
+      mood: :bad,
+    }
+  } else {
+    Advice {
+      headline: "Slide {slide.number()} takes {seconds(game.trip_ms(slide))}.",
+      detail: "Drag the handle to bend it. A steep start is quick, and a shallow one buys time.",
+    }
   }
 }
 

@@ -4,7 +4,9 @@ import ./session
 
 pub view Coach() {
   live said = if hand.preview is some(seen) {
-    advice.on_preview(seen)
+    advice.on_preview(session.current, seen)
+  } else if hand.gripped is some(grip) {
+    advice.on_bending(session.current, grip.slide, hand.refused is not none)
   } else {
     advice.on_next_bead(session.current)
   }

@@ -1,24 +1,32 @@
 // What the player is pointing at or holding. Places are in the board's units.
-import ./board/layout { Layout }
+import ./board/layout { Grip, Layout }
+import ./rules/curve { Curve }
 import ./rules/game { SlideId }
 import ./rules/outlook { Outlook, outlook_for }
 import ./rules/point { Point }
+import ./rules/slide { Slide }
 import ./session
 
-// A press is about one bead, which is known by how many were taken from the hopper before it.
+// Aiming is about one bead, which is known by how many were taken from the hopper before it.
 data Aiming { bead_number: Int, is_carrying: Bool }
-type Gesture = aiming(Aiming)
+
+// `offset` leads from the pointer to the handle's place in its bay, so the handle doesn't jump.
+data Bending { grip: Grip, offset: Point }
+
+type Gesture = aiming(Aiming) | bending(Bending)
 data Press { pointer_id: Int, gesture: Gesture }
+pub type Target = nothing | slide(SlideId) | handle(Grip)
 
 var held: Press? = none
 var pointer = Point(0.0, 0.0)
-pub var aim: SlideId? = none
+var target = Target.nothing
 
-pub live preview: Outlook? = if @aim is some(slide) {
-  outlook_for(session.current, slide)
-} else {
-  none
-}
+// The shape that a handle is being pulled toward, if it would strand a bead.
+pub var refused: Curve? = none
+
+pub live aim: SlideId? = if @target is :slide(id) { id } else { none }
+pub live gripped: Grip? = if @target is :handle(grip) { grip } else { none }
+pub live preview: Outlook? = if @aim is some(id) { outlook_for(session.current, id) } else { none }
 
 // Where the front bead has been dragged to.
 pub live carried_to: Point? = match @held?.gesture {
@@ -32,37 +40,78 @@ fn is_another_pointer(pointer_id: Int) -> Bool {
   @held is some(first) and first.pointer_id != pointer_id
 }
 
-pub fn aim_at(slide: SlideId) { @aim = slide }
+pub fn look_at(next: Target) {
+  @target = next
+  @refused = none
+}
 
 pub fn look_away() {
-  if @held is none { @aim = none }
+  if @held is none { look_at(:nothing) }
 }
 
 pub fn press(plan: Layout, pointer_id: Int, place: Point) {
   if is_another_pointer(pointer_id) { return }
-  aiming = Aiming { bead_number: session.current.hopper.taken, is_carrying: plan.is_on_tray(place) }
-  @held = Press { pointer_id, gesture: :aiming(aiming) }
-  move(plan, pointer_id, place)
+  @pointer = place
+  if plan.grip_at(session.current, place) is some(grip) {
+    offset = grip.place(session.current).minus(place)
+    @held = Press { pointer_id, gesture: :bending(Bending { grip, offset }) }
+    look_at(:handle(grip))
+  } else {
+    aiming = Aiming {
+      bead_number: session.current.hopper.taken,
+      is_carrying: plan.is_on_tray(place),
+    }
+
+    @held = Press { pointer_id, gesture: :aiming(aiming) }
+    look_at(slide_at(plan, place))
+  }
 }
 
 pub fn move(plan: Layout, pointer_id: Int, place: Point) {
   if is_another_pointer(pointer_id) { return }
   @pointer = place
-  @aim = plan.slide_at(session.current, place)
+  match @held?.gesture {
+    some(:bending(bending)) => pull(bending.grip, place.plus(bending.offset))
+    some(:aiming(_)) => look_at(slide_at(plan, place))
+    none => look_at(anything_at(plan, place))
+  }
+}
+
+fn slide_at(plan: Layout, place: Point) -> Target {
+  if plan.slide_at(session.current, place) is some(id) { :slide(id) } else { :nothing }
+}
+
+fn anything_at(plan: Layout, place: Point) -> Target {
+  if plan.grip_at(session.current, place) is some(grip) {
+    :handle(grip)
+  } else {
+    slide_at(plan, place)
+  }
 }
 
 pub fn release(pointer_id: Int) {
   if is_another_pointer(pointer_id) { return }
 
   // If the bead spilled while it was held, the one behind it mustn't go in its place.
-  if @held?.gesture is some(:aiming(aiming)) and is_still_in_front(aiming) and @aim is some(slide) {
-    session.flick(slide)
+  if @held?.gesture is some(:aiming(aiming)) and is_still_in_front(aiming) and @aim is some(id) {
+    session.flick(id)
   }
 
   @held = none
+  @refused = none
 }
 
 pub fn let_go() {
   @held = none
-  @aim = none
+  look_away()
+}
+
+pub fn nudge(grip: Grip, step: Point) { pull(grip, grip.place(session.current).plus(step)) }
+
+fn pull(grip: Grip, to: Point) {
+  look_at(:handle(grip))
+  before = session.current.slide(grip.slide)
+  wanted = before.shape.pulled(grip.handle, to)
+  was_free = session.bend(grip.slide, before.bent_toward(grip.handle, to))
+  if was_free and Slide.along(wanted) is none { @refused = wanted }
 }

@@ -25,8 +25,7 @@ test "a player who follows the advice wins the first race, at the times that wer
   expect coaching(tab)
     == ["Lands in place 1, after 7.1 s.", "It comes right if you send 1 bead past it."]
   tab.pointer_up()
-  expect coaching(tab)
-    == ["Lands in place 2, after 7.1 s.", "That's too late. It needs a quicker slide."]
+  expect coaching(tab) == ["Lands in place 2, after 7.1 s.", "That's too late for its own place."]
 
   wait(1s)
   point_in(tab, bay, 107.0, 148.0)
@@ -107,4 +106,10 @@ test "a touch that's interrupted flicks nothing, and the next one works" {
   tab.finger_down(css(".board"), 238.0, 421.0)
   tab.finger_up()
   expect tray(tab).size == 1
+}
+
+test "a tap on a slide's button sends one bead, and not two" {
+  tab = open_tab("/")
+  tab.tap("Flick onto slide 5")
+  expect tab.count(css(".rider")) == 1
 }

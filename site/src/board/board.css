@@ -22,3 +22,4 @@
 .wanting .cushion { fill: color-mix(in srgb, var(--glow) 13%, #171230); stroke-opacity: 0.85 }
 .bay-name { fill: var(--glow); font: italic 22px var(--font-heading) }
 .eyelet { fill: var(--night); stroke: var(--cream); stroke-width: 3 }
+.refused { fill: none; stroke: var(--wrong); stroke-width: 3; stroke-dasharray: 7 7 }

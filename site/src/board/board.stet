@@ -2,15 +2,16 @@
 import ../hand
 import ../rules/bay { Lane }
 import ../rules/bead { Family }
-import ../rules/curve
+import ../rules/curve { Handle }
 import ../rules/game { SlideId }
 import ../rules/outlook { Outlook, wanted_place }
 import ../rules/point { Point }
 import ../session
 import ./beads { GlassBead, Gloss }
-import ./drawing { move_to, pair }
+import ./drawing { move_to, pair, path_of }
+import ./handles { HandleView }
 import ./hopper_view { HopperView }
-import ./layout { wide }
+import ./layout { Grip, wide }
 import ./necklace_view { NecklaceView }
 import ./preview { Arrivals, Strobe }
 import ./rail { Rail }
@@ -82,6 +83,15 @@ view BayView(family: Family) {
     if @aimed is some(seen) {
       <Strobe ride={session.current.slide(seen.slide)} kind={seen.bead}/>
     }
+    if hand.gripped is some(grip) and grip.slide.family == family {
+      <Strobe ride={session.current.slide(grip.slide)} kind={none}/>
+      if hand.refused is some(shape) { <path class="refused" d={path_of(shape)}/> }
+    }
     <Arrivals track={session.current.bay(family)} now={session.current.now} aimed={@aimed}/>
+    for lane in Lane.all {
+      for handle in Handle.all {
+        <HandleView grip={Grip { slide: SlideId { family, lane }, handle }}/>
+      }
+    }
   </g>
 }

@@ -13,14 +13,14 @@ import ./thread
 const strobe_ms = 500
 
 // The bead as a strobe light would catch it, so the gaps show where it's quick and where it's slow.
-pub view Strobe(ride: Slide, kind: Bead) {
+pub view Strobe(ride: Slide, kind: Bead?) {
   for flash in 1..=ride.ride_ms / strobe_ms {
     <g
       class="flash"
       data-ms={flash * strobe_ms}
       transform="{move_to(ride.place_after(flash * strobe_ms))} scale(0.55)"
     >
-      <GlassBead kind={kind}/>
+      if kind is some(bead) { <GlassBead kind={bead}/> } else { <circle r="8" fill="white"/> }
     </g>
   }
 }

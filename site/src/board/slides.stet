@@ -24,20 +24,33 @@ pub view Wire(id: SlideId) {
 }
 
 pub view SlideButton(id: SlideId) {
+  var was_touched = false
   live shape = session.current.slide(id).shape
-  live trip_ms = session.current.bay(id.family).trip_ms(id.lane)
+  live trip_ms = session.current.trip_ms(id)
+
+  // A browser sends no click for a second finger, so a finger flicks as soon as it comes down.
+  fn press(event: PointerEvent) {
+    event.stop_propagation()
+    @was_touched = event.touch
+    if event.touch { session.flick(id) }
+  }
+
+  fn click() {
+    if not @was_touched { session.flick(id) }
+    @was_touched = false
+  }
 
   <g
     class="slide-button {id.lane.name}"
-    class.aimed={hand.aim == id}
+    class.aimed={hand.aim == id or hand.gripped?.slide == id}
     role="button"
     tabindex="0"
     aria-label="Flick onto slide {id.number()}"
     aria-description="{id.family.title}'s {id.lane.name} slide, {seconds(@trip_ms)}"
-    on.focus={hand.aim_at(id)}
+    on.focus={hand.look_at(:slide(id))}
     on.blur={hand.look_away()}
-    on.pointerdown={event.stop_propagation()}
-    on.click={session.flick(id)}
+    on.pointerdown={press(event)}
+    on.click={click()}
     on.keydown.enter={session.flick(id)}
     on.keydown.space.prevent={session.flick(id)}
   >

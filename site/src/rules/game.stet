@@ -53,6 +53,10 @@ pub fn Game.bay(self, family: Family) -> read Bay { @bays[Int(family)] }
 
 pub fn Game.slide(self, id: SlideId) -> read Slide { @bay(id.family).slide(id.lane) }
 
+pub fn Game.trip_ms(self, id: SlideId) -> Int { @bay(id.family).trip_ms(id.lane) }
+
+pub fn Game.is_occupied(self, id: SlideId) -> Bool { @bay(id.family).is_occupied(id.lane) }
+
 pub fn Game.has_begun(self) -> Bool { @hopper.taken > 0 }
 
 pub fn Game.is_shut(self) -> Bool { @rail.size >= hooks }
@@ -85,7 +89,7 @@ pub fn Game.flick(edit self, onto: SlideId) -> Bool {
 
 // Gives a slide a new shape, and returns false if it's occupied.
 pub fn Game.bend(edit self, id: SlideId, take bent: Slide) -> Bool {
-  claim result == not (old self).bay(id.family).is_occupied(id.lane)
+  claim result == not (old self).is_occupied(id)
   claim result or identical(self, old self)
 
   @bays[Int(id.family)].bend(id.lane, bent)

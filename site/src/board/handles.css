@@ -1,0 +1,8 @@
+.handle { cursor: move; outline: none }
+.locked { cursor: not-allowed }
+.reach { fill: var(--metal); fill-opacity: 0; transition: fill-opacity 0.12s }
+.gripped .reach { fill-opacity: 0.3 }
+.handle:focus-visible .reach { stroke: white; stroke-width: 2 }
+.knob { fill: var(--night); stroke: var(--metal); stroke-width: 2.5 }
+.pin { fill: var(--metal) }
+.padlock { fill: var(--night); stroke: var(--metal); stroke-width: 1.8; stroke-linejoin: round }
