@@ -1,17 +1,27 @@
+import icons { Icon }
 import site
+import widgets/tooltips { Tooltips }
 import ./board/board { Board }
 import ./coach { Coach }
+import ./dialogs { Dialogs }
+import ./keys
 import ./session
 
 const config = site.Config { base: "./" }
 
 view Page() {
-  <main class="dark">
+  <main class="dark" on.keydown={keys.press(event)}>
     <header>
       <h1>"Beads in the Right Order"</h1>
       <Figures/>
+      <div class="tools">
+        <Tool label="Pause" icon={icons.pause} on.press={session.open(:pause)}/>
+        <Tool label="How to play" icon={icons.circle_question_mark} on.press={session.open(:help)}/>
+      </div>
     </header>
     <div class="stage"><Board/><Coach/></div>
+    <Dialogs/>
+    <Tooltips/>
   </main>
 }
 
@@ -22,4 +32,10 @@ view Figures() {
     <div><dt>"Beads a minute"</dt><dd id="rate">{@beads_a_minute.to_fixed(0)}</dd></div>
     <div><dt>"Score"</dt><dd id="score">{session.current.score().with_commas()}</dd></div>
   </dl>
+}
+
+view Tool(label: Str, icon: icons.Drawing, on.press) {
+  <button class="ghost icon" aria-label={label} data-tip={label} on.click={on.press()}>
+    <Icon name={icon}/>
+  </button>
 }

@@ -115,3 +115,10 @@ fn pull(grip: Grip, to: Point) {
   was_free = session.bend(grip.slide, before.bent_toward(grip.handle, to))
   if was_free and Slide.along(wanted) is none { @refused = wanted }
 }
+
+// A dialog may take the pointer's release, so a gesture ends as soon as one opens.
+task let_go_for_dialog {
+  run while session.dialog is not none
+
+  let_go()
+}

@@ -1,19 +1,37 @@
 // The game that's being played, and the clock that drives it.
 import ./rules/game { Game, SlideId }
+import ./rules/hopper { Pace }
 import ./rules/slide { Slide }
 
-// A hidden tab gets no frames, so a longer gap than this counts as this long.
+// If the page stalls, the game loses no more than this to it.
 const longest_frame_ms = 250
 
-pub var current = Game(:gentle, Random.below(1_000_000_000))
+// The game stands still while any dialog is open.
+pub type Dialog = pause | help
+
+pub var current = new_game(:gentle)
+pub var dialog: Dialog? = none
 
 // Nothing moves until the first flick, which leaves time to look around.
-live is_running = @current.has_begun()
+live is_running = @current.has_begun() and @dialog is none
 
-pub fn flick(onto: SlideId) { _ = @current.flick(onto) }
+fn new_game(pace: Pace) -> Game { Game(pace, Random.below(1_000_000_000)) }
 
-// Returns false if the slide is occupied.
-pub fn bend(id: SlideId, take bent: Slide) -> Bool { @current.bend(id, bent) }
+pub fn start(pace: Pace) {
+  @current = new_game(pace)
+  @dialog = none
+}
+
+pub fn open(wanted: Dialog) { @dialog = wanted }
+
+pub fn resume() { @dialog = none }
+
+pub fn flick(onto: SlideId) {
+  if @dialog is none { _ = @current.flick(onto) }
+}
+
+// Returns false if the slide can't be bent just now.
+pub fn bend(id: SlideId, take bent: Slide) -> Bool { @dialog is none and @current.bend(id, bent) }
 
 task keep_time {
   run while @is_running
@@ -24,4 +42,11 @@ task keep_time {
     _ = @current.advance(min(frame - last_frame, longest_frame_ms))
     last_frame = frame
   }
+}
+
+task pause_when_away {
+  run while @is_running and not @current.is_shut()
+
+  await Window.wait_for(["blur", "visibilitychange"])
+  @dialog = :pause
 }

@@ -1,0 +1,63 @@
+// The dialogs that cover the board.
+import widgets/dialog { Dialog }
+import widgets/shortcuts { KeyCaps }
+import ./rules/game { hooks }
+import ./rules/hopper { tray_size }
+import ./rules/necklace { flawless_bonus, points_per_bead, points_per_overtake }
+import ./session
+
+pub view Dialogs() {
+  shown = session.dialog else return
+
+  match shown {
+    :pause => <Pause/>
+    :help => <Help/>
+  }
+}
+
+view Pause() {
+  <Dialog
+    aria-label="Paused"
+    on.close={session.resume()}
+    on.keydown={if event.key == "p" and not event.repeat { session.resume() }}
+  >
+    <h2>"Paused"</h2>
+    <p>"The beads will wait where they are."</p>
+    <footer>
+      <button on.click={session.start(session.current.hopper.pace)}>"Start over"</button>
+      <button class="primary" autofocus on.click={session.resume()}>"Carry on"</button>
+    </footer>
+  </Dialog>
+}
+
+view Help() {
+  <Dialog aria-label="The rules" on.close={session.resume()}>
+    <h2>"How to play"</h2>
+    <dl class="rules">
+      <dt>"Flick"</dt>
+      <dd>
+        "Drag the front bead onto a slide in the lit bay, or click the slide, or press its key, "
+        <KeyCaps keys="1"/> " to " <KeyCaps keys="9"/> "."
+      </dd>
+      <dt>"Overtake"</dt>
+      <dd>
+        "Beads are threaded as they arrive. Send an early one the slow way, and race the next ones past it. The tags over a necklace show the order as it stands."
+      </dd>
+      <dt>"Bend"</dt>
+      <dd>
+        "Drag the handles of an empty slide, or move them with the arrow keys. As the hopper speeds up, you'll want your slow slides less slow."
+      </dd>
+      <dt>"Keep up"</dt>
+      <dd>
+        "The tray holds {tray_size} beads, and one more spills the front one onto a gold slide. "
+        <KeyCaps keys="p"/>
+        " pauses."
+      </dd>
+      <dt>"Score"</dt>
+      <dd>
+        "A right bead earns {points_per_bead}, and {points_per_overtake} more for each bead that it overtook. A flawless necklace adds {flawless_bonus}. The game ends when {hooks} are hanging."
+      </dd>
+    </dl>
+    <footer><button class="primary" autofocus on.click={session.resume()}>"Got it"</button></footer>
+  </Dialog>
+}

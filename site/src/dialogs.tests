@@ -1,0 +1,69 @@
+import test_tabs { css, open_tab, wait }
+import ./reading { flick, place_of, point_in, tray }
+
+with test_tabs
+
+test "each number key flicks onto the slide that shows it" {
+  number = each(1, 5, 9)
+  tab = open_tab("/")
+  tab.press("{number}")
+  expect tab.attribute("Slide {number}'s upper handle", "aria-disabled") == "true"
+  expect tab.count(css(".locked")) == 2
+}
+
+test "a key that's held flicks once" {
+  tab = open_tab("/")
+  tab.key_down("3")
+  tab.key_repeat("3")
+  expect tab.count(css(".rider")) == 1
+}
+
+test "nothing moves or can be flicked behind a dialog" {
+  (opener, closer) = each(("Pause", "Carry on"), ("How to play", "Got it"))
+  tab = open_tab("/")
+  flick(tab, 2)
+  wait(1s)
+  tab.click(opener)
+  place = place_of(tab, ".rider")
+  tab.press("3")
+  wait(1m)
+  expect place_of(tab, ".rider") == place and tray(tab).size == 1
+
+  tab.click(closer)
+  wait(1s)
+  expect tab.texts(css(".arrival[data-place='0']")) == ["2.1 s"]
+}
+
+test "P pauses and carries on, and leaving the tab pauses" {
+  tab = open_tab("/")
+  flick(tab, 2)
+  tab.press("p")
+  expect tab.is_visible("Carry on")
+  tab.press("p")
+  expect not tab.is_visible("Carry on")
+  tab.hide()
+  tab.show()
+  expect tab.is_visible("Carry on")
+}
+
+test "pausing drops a bead that's being carried back in the tray" {
+  tab = open_tab("/")
+  tab.point_at(css(".board"), 640.0, 262.0)
+  tab.pointer_down()
+  point_in(tab, :ember, 190.0, 35.0)
+  tab.press("p")
+  tab.press("p")
+  tab.pointer_up()
+  expect tray(tab).size == 2 and tab.count(css(".carried")) == 0
+}
+
+test "starting over clears the slides and waits for a flick" {
+  tab = open_tab("/")
+  tab.press_in("Slide 1's upper handle", "down")
+  flick(tab, 2)
+  tab.click("Pause")
+  tab.click("Start over")
+  wait(10s)
+  expect tray(tab).size == 2 and tab.count(css(".rider, .threaded")) == 0
+  expect tab.texts(css(".trip"))[0] == "7.1 s"
+}

@@ -1,0 +1,30 @@
+// The keyboard's shortcuts.
+import widgets/shortcuts { Command }
+import ./rules/game { SlideId, all_slides }
+import ./session
+
+type Action = flick(SlideId) | open(session.Dialog)
+
+const commands: List<Command<Action>> = all_slides.map(flick_command) + [
+  Command { id: Action.open(:pause), label: "Pause", keys: "p" },
+  Command { id: Action.open(:help), label: "How to play", keys: "?" },
+]
+
+var listener = shortcuts.Listener()
+
+fn flick_command(slide: SlideId) -> Command<Action> {
+  Command {
+    id: :flick(slide),
+    label: "Flick onto slide {slide.number()}",
+    keys: "{slide.number()}",
+  }
+}
+
+pub fn press(key: KeyEvent) {
+  // A key that's held a little too long mustn't empty the tray.
+  if key.repeat { return }
+  match @listener.press(key, commands) else return {
+    :flick(slide) => session.flick(slide)
+    :open(dialog) => session.open(dialog)
+  }
+}
