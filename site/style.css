@@ -1,6 +1,6 @@
 @import "stet/look";
 
-@palette { color: #f0c05a }
+@palette { color: #f0c05a; gray: cool }
 
 :root {
   --font-heading: "Iowan Old Style", Palatino, Georgia, "Liberation Serif", serif;
@@ -19,6 +19,10 @@ main.dark {
   color: var(--cream);
   background: radial-gradient(ellipse 90% 80% at 50% 30%, var(--velvet), var(--night)) fixed var(--night);
 }
+
+dialog { width: min(36rem, 100vw - 1.5rem); color: var(--cream); background: #221a42; border: 1px solid #f0c05a55 }
+dialog::backdrop { background: #0b081a99 }
+dialog h2 { font-size: 1.8rem; font-style: italic; font-weight: 500 }
 
 .calm { --mood: var(--cream) }
 .good { --mood: var(--right) }

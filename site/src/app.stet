@@ -6,6 +6,7 @@ import ./coach { Coach }
 import ./dialogs { Dialogs }
 import ./keys
 import ./session
+import ./welcome { Welcome }
 
 const config = site.Config { base: "./" }
 
@@ -19,7 +20,11 @@ view Page() {
         <Tool label="How to play" icon={icons.circle_question_mark} on.press={session.open(:help)}/>
       </div>
     </header>
-    <div class="stage"><Board/><Coach/></div>
+    <div class="stage">
+      if not session.current.has_begun() { <Welcome/> }
+      <Board/>
+      <Coach/>
+    </div>
     <Dialogs/>
     <Tooltips/>
   </main>

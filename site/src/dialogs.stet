@@ -1,6 +1,7 @@
 // The dialogs that cover the board.
 import widgets/dialog { Dialog }
 import widgets/shortcuts { KeyCaps }
+import ./results { Results }
 import ./rules/game { hooks }
 import ./rules/hopper { tray_size }
 import ./rules/necklace { flawless_bonus, points_per_bead, points_per_overtake }
@@ -12,6 +13,7 @@ pub view Dialogs() {
   match shown {
     :pause => <Pause/>
     :help => <Help/>
+    :results => <Results/>
   }
 }
 
@@ -24,7 +26,7 @@ view Pause() {
     <h2>"Paused"</h2>
     <p>"The beads will wait where they are."</p>
     <footer>
-      <button on.click={session.start(session.current.hopper.pace)}>"Start over"</button>
+      <button on.click={session.start_over()}>"Start over"</button>
       <button class="primary" autofocus on.click={session.resume()}>"Carry on"</button>
     </footer>
   </Dialog>

@@ -1,4 +1,5 @@
 // The game that's being played, and the clock that drives it.
+import ./best
 import ./rules/game { Game, SlideId }
 import ./rules/hopper { Pace }
 import ./rules/slide { Slide }
@@ -7,7 +8,7 @@ import ./rules/slide { Slide }
 const longest_frame_ms = 250
 
 // The game stands still while any dialog is open.
-pub type Dialog = pause | help
+pub type Dialog = pause | help | results
 
 pub var current = new_game(:gentle)
 pub var dialog: Dialog? = none
@@ -17,8 +18,10 @@ live is_running = @current.has_begun() and @dialog is none
 
 fn new_game(pace: Pace) -> Game { Game(pace, Random.below(1_000_000_000)) }
 
-pub fn start(pace: Pace) {
-  @current = new_game(pace)
+pub fn choose(pace: Pace) { @current.choose(pace) }
+
+pub fn start_over() {
+  @current = new_game(@current.hopper.pace)
   @dialog = none
 }
 
@@ -49,4 +52,14 @@ task pause_when_away {
 
   await Window.wait_for(["blur", "visibilitychange"])
   @dialog = :pause
+}
+
+task show_results {
+  run while @is_running and @current.is_over()
+
+  best.record(@current.hopper.pace, @current.score())
+
+  // The last necklace needs time to reach its hook.
+  await sleep(2s)
+  @dialog = :results
 }

@@ -57,6 +57,11 @@ pub fn Game.trip_ms(self, id: SlideId) -> Int { @bay(id.family).trip_ms(id.lane)
 
 pub fn Game.is_occupied(self, id: SlideId) -> Bool { @bay(id.family).is_occupied(id.lane) }
 
+// The pace is settled once the game has begun.
+pub fn Game.choose(edit self, pace: Pace) {
+  if not @has_begun() { @hopper.pace = pace }
+}
+
 pub fn Game.has_begun(self) -> Bool { @hopper.taken > 0 }
 
 pub fn Game.is_shut(self) -> Bool { @rail.size >= hooks }

@@ -28,7 +28,7 @@ pub proof fn speeds_up_gradually(pace: Pace, beats: Size, next: Size) {
 }
 
 pub type Hopper {
-  pub readonly pace: Pace,
+  pub pace: Pace,
   // The first `in_tray` of these have dropped, and can be flicked in turn.
   pub readonly line: List<Bead> = [],
   pub readonly in_tray: Int = 0,
