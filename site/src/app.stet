@@ -6,6 +6,7 @@ import ./coach { Coach }
 import ./dialogs { Dialogs }
 import ./keys
 import ./session
+import ./sound
 import ./welcome { Welcome }
 
 const config = site.Config { base: "./" }
@@ -17,6 +18,11 @@ view Page() {
       <Figures/>
       <div class="tools">
         <Tool label="Pause" icon={icons.pause} on.press={session.open(:pause)}/>
+        <Tool
+          label={if sound.is_muted { "Turn sound on" } else { "Turn sound off" }}
+          icon={if sound.is_muted { icons.volume_x } else { icons.volume_2 }}
+          on.press={sound.toggle()}
+        />
         <Tool label="How to play" icon={icons.circle_question_mark} on.press={session.open(:help)}/>
       </div>
     </header>

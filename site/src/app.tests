@@ -106,3 +106,11 @@ test "the hopper's rate climbs" {
   wait(40s)
   expect tab.texts(css("#rate")) == ["20"]
 }
+
+test "the sound stays off after a reload" {
+  tab = open_tab("/")
+  tab.click("Turn sound off")
+  tab.reload()
+  tab.click("Turn sound on")
+  expect tab.is_visible("Turn sound off")
+}

@@ -3,6 +3,7 @@ import ./best
 import ./rules/game { Game, SlideId }
 import ./rules/hopper { Pace }
 import ./rules/slide { Slide }
+import ./sound
 
 // If the page stalls, the game loses no more than this to it.
 const longest_frame_ms = 250
@@ -30,7 +31,7 @@ pub fn open(wanted: Dialog) { @dialog = wanted }
 pub fn resume() { @dialog = none }
 
 pub fn flick(onto: SlideId) {
-  if @dialog is none { _ = @current.flick(onto) }
+  if @dialog is none and @current.flick(onto) { sound.play_flick() }
 }
 
 // Returns false if the slide can't be bent just now.
@@ -42,7 +43,8 @@ task keep_time {
   var last_frame = (await Window.next_frame()).to_int_clamped()
   loop {
     frame = (await Window.next_frame()).to_int_clamped()
-    _ = @current.advance(min(frame - last_frame, longest_frame_ms))
+    events = @current.advance(min(frame - last_frame, longest_frame_ms))
+    for happened in events { sound.play(happened) }
     last_frame = frame
   }
 }
