@@ -2,6 +2,7 @@ import icons { Icon }
 import site
 import widgets/tooltips { Tooltips }
 import ./board/board { Board }
+import ./board/screen
 import ./coach { Coach }
 import ./dialogs { Dialogs }
 import ./keys
@@ -12,7 +13,7 @@ import ./welcome { Welcome }
 const config = site.Config { base: "./" }
 
 view Page() {
-  <main class="dark" on.keydown={keys.press(event)}>
+  <main class="dark" class.tall={screen.is_tall} on.keydown={keys.press(event)}>
     <header>
       <h1>"Beads in the Right Order"</h1>
       <Figures/>
@@ -40,7 +41,9 @@ view Figures() {
   live beads_a_minute = 60_000.0 / F64(session.current.hopper.beat_length())
 
   <dl>
-    <div><dt>"Beads a minute"</dt><dd id="rate">{@beads_a_minute.to_fixed(0)}</dd></div>
+    <div class="rate">
+      <dt>"Beads a minute"</dt><dd id="rate">{@beads_a_minute.to_fixed(0)}</dd>
+    </div>
     <div><dt>"Score"</dt><dd id="score">{session.current.score().with_commas()}</dd></div>
   </dl>
 }

@@ -114,3 +114,24 @@ test "the sound stays off after a reload" {
   tab.click("Turn sound on")
   expect tab.is_visible("Turn sound off")
 }
+
+test "the whole board fits the window on a phone, a tablet and a laptop" {
+  (width, height) = each((390, 760), (760, 390), (820, 1180), (1366, 650))
+  tab = open_tab("/")
+  tab.resize(width, height)
+  expect not tab.overflows_horizontally(css("html"))
+  for box in tab.bounding_boxes(css(".board, .coach")) { expect box.y + box.height <= F64(height) }
+}
+
+test "on a phone the bays are stacked, and a finger can bend and flick" {
+  tab = open_tab("/")
+  tab.resize(390, 760)
+  origin = place_of(tab, ".bay.meadow")
+  expect origin.x == place_of(tab, ".bay.ember").x
+  tab.finger_down(css(".board"), origin.x + 110.0, origin.y + 50.0)
+  tab.finger_move(css(".board"), origin.x + 70.0, origin.y + 110.0)
+  tab.finger_up()
+  expect tab.texts(css(".meadow .gold .trip")) == ["3.3 s"]
+  tab.tap("Flick onto slide 8")
+  expect tab.count(css(".meadow .rider")) == 1
+}

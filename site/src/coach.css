@@ -13,3 +13,6 @@
 
 strong { color: var(--mood); font: 600 1.45em / 1.2 var(--font-heading) }
 span { min-height: 2.6em; color: var(--dim); text-wrap: balance }
+
+:global(.tall) .coach { position: static; align-content: start; height: 4rem; font-size: 0.72rem; text-align: center }
+:global(.tall) strong { font-size: 1.25em }

@@ -19,3 +19,6 @@
 p { margin: 0; font-family: var(--font-heading); font-style: italic; line-height: 1.25 }
 .choice { display: flex; align-items: center; gap: 1rem; color: var(--brass); font-size: 0.95rem }
 [aria-pressed="true"] { color: var(--night); background: var(--brass) }
+
+:global(.tall) .welcome { inset: 0 0 auto; padding: 0.1em; border: 0; border-radius: var(--radius) }
+:global(.tall) p { display: none }

@@ -11,47 +11,48 @@ import ./beads { GlassBead, Gloss }
 import ./drawing { move_to, pair, path_of }
 import ./handles { HandleView }
 import ./hopper_view { HopperView }
-import ./layout { Grip, wide }
+import ./layout { Grip }
 import ./necklace_view { NecklaceView }
 import ./preview { Arrivals, Strobe }
 import ./rail { Rail }
+import ./screen
 import ./slides { Riders, SlideButton, Wire }
 
 // An event gives pixels on the screen, and the board may be drawn at any size.
 fn place_of(event: PointerEvent) -> Point {
-  Point(event.x, event.y).times(wide.width / event.width)
+  Point(event.x, event.y).times(screen.plan.width / event.width)
 }
 
 pub view Board() {
   <svg
     class="board"
-    viewBox="0 0 {wide.width} {wide.height}"
+    viewBox="0 0 {screen.plan.width} {screen.plan.height}"
     role="group"
     aria-label="The workbench"
     class.aiming={hand.preview is not none}
-    on.pointerdown={if event.button == 0 { hand.press(wide, event.id, place_of(event)) }}
-    on.pointermove={hand.move(wide, event.id, place_of(event))}
+    on.pointerdown={if event.button == 0 { hand.press(screen.plan, event.id, place_of(event)) }}
+    on.pointermove={hand.move(screen.plan, event.id, place_of(event))}
     on.pointerup={hand.release(event.id)}
     on.pointerleave={hand.look_away()}
     on.pointercancel={hand.let_go()}
   >
     <defs><Gloss/></defs>
     for family in Family.all { <BayView family={family}/> }
-    <g transform={move_to(wide.hopper)}><HopperView supply={session.current.hopper}/></g>
-    <Rail finished={session.current.rail} now={session.current.now} plan={wide}/>
+    <g transform={move_to(screen.plan.hopper)}><HopperView supply={session.current.hopper}/></g>
+    <Rail finished={session.current.rail} now={session.current.now} plan={screen.plan}/>
 
     // The riders come last, so that a bead hops over the other bays and not under them.
     for family in Family.all {
-      <g class={family.name} transform={move_to(wide.bay(family))}>
+      <g class={family.name} transform={move_to(screen.plan.bay(family))}>
         <Riders
           track={session.current.bay(family)}
           now={session.current.now}
-          tray={wide.hopper.minus(wide.bay(family))}
+          tray={screen.plan.hopper.minus(screen.plan.bay(family))}
         />
       </g>
     }
     if hand.carried_to is some(place) and session.current.next_bead() is some(kind) {
-      <path class="tether" d="M {pair(wide.hopper)} L {pair(place)}"/>
+      <path class="tether" d="M {pair(screen.plan.hopper)} L {pair(place)}"/>
       <g class="carried" transform={move_to(place)}><GlassBead kind={kind}/></g>
     }
   </svg>
@@ -66,17 +67,24 @@ view BayView(family: Family) {
   <g
     class="bay {family.name}"
     class.wanting={@is_wanting}
-    transform={move_to(wide.bay(family))}
+    transform={move_to(screen.plan.bay(family))}
     role="group"
     aria-label={family.title}
   >
-    <rect class="cushion" x="-34" y="-66" width="408" height="400" rx="24"/>
+    <rect
+      class="cushion"
+      transform={move_to(screen.plan.cushion_corner)}
+      width={screen.plan.cushion_size.x}
+      height={screen.plan.cushion_size.y}
+      rx="24"
+    />
     <text class="bay-name" x="-12" y="186">{family.title}</text>
     <NecklaceView key={@strung.level} strung={@strung} wanted={@wanted} now={session.current.now}/>
     for lane in Lane.all {
       id = SlideId { family, lane }
+      corner = screen.plan.button(id).minus(screen.plan.bay(family))
       <Wire id={id}/>
-      <g transform={move_to(wide.button(id).minus(wide.bay(family)))}><SlideButton id={id}/></g>
+      <g transform="{move_to(corner)} scale({screen.plan.button_scale})"><SlideButton id={id}/></g>
     }
     <circle class="eyelet" r="8" transform={move_to(curve.start)}/>
     <circle class="eyelet" r="8" transform={move_to(curve.finish)}/>

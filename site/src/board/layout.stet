@@ -11,7 +11,6 @@ pub const button_height = 36.0
 // How near the pointer has to be to a thing, to be on it.
 const slide_reach = 40.0
 const tray_reach = 40.0
-const handle_reach = 16.0
 
 // One handle of one slide.
 pub data Grip { slide: SlideId, handle: Handle }
@@ -28,7 +27,13 @@ pub data Layout {
   hopper: Point,
   first_bay: Point,
   bay_step: Point,
+  cushion_corner: Point,
+  cushion_size: Point,
   rail_scale: F64,
+  first_button: Point,
+  button_step: Point,
+  button_scale: F64,
+  handle_reach: F64,
 }
 
 pub const wide: Layout = Layout {
@@ -37,7 +42,29 @@ pub const wide: Layout = Layout {
   hopper: Point(640.0, 262.0),
   first_bay: Point(48.0, 386.0),
   bay_step: Point(422.0, 0.0),
+  cushion_corner: Point(-34.0, -66.0),
+  cushion_size: Point(408.0, 400.0),
   rail_scale: 1.0,
+  first_button: Point(34.0, -54.0),
+  button_step: Point(111.0, 0.0),
+  button_scale: 1.0,
+  handle_reach: 16.0,
+}
+
+// On a phone the bays are stacked, with large buttons down the side for a thumb.
+pub const tall: Layout = Layout {
+  width: 740.0,
+  height: 1380.0,
+  hopper: Point(160.0, 236.0),
+  first_bay: Point(44.0, 302.0),
+  bay_step: Point(0.0, 368.0),
+  cushion_corner: Point(-34.0, -26.0),
+  cushion_size: Point(720.0, 360.0),
+  rail_scale: 0.7,
+  first_button: Point(396.0, -2.0),
+  button_step: Point(0.0, 109.0),
+  button_scale: 2.6,
+  handle_reach: 30.0,
 }
 
 pub fn Layout.bay(self, family: Family) -> Point {
@@ -46,7 +73,7 @@ pub fn Layout.bay(self, family: Family) -> Point {
 
 // The top left corner of a slide's button.
 pub fn Layout.button(self, id: SlideId) -> Point {
-  @bay(id.family).plus(Point(34.0 + 111.0 * F64(Int(id.lane)), -54.0))
+  @bay(id.family).plus(@first_button).plus(@button_step.times(F64(Int(id.lane))))
 }
 
 pub fn Layout.is_on_tray(self, place: Point) -> Bool { place.distance_to(@hopper) < tray_reach }
@@ -59,7 +86,7 @@ pub fn Layout.slide_at(self, game: Game, place: Point) -> SlideId? {
 }
 
 fn Layout.is_on_button(self, id: SlideId, place: Point) -> Bool {
-  inside = place.minus(@button(id))
+  inside = place.minus(@button(id)).times(1.0 / @button_scale)
   0.0 <= inside.x <= button_width and 0.0 <= inside.y <= button_height
 }
 
@@ -70,7 +97,7 @@ fn Layout.distance_to_slide(self, game: Game, id: SlideId, place: Point) -> F64 
 // The nearest handle within reach. A locked one never hides one that can be moved.
 pub fn Layout.grip_at(self, game: Game, place: Point) -> Grip? {
   all_grips
-    .filter(grip => @distance_to_grip(game, grip, place) < handle_reach)
+    .filter(grip => @distance_to_grip(game, grip, place) < @handle_reach)
     .min_by(grip => (game.is_occupied(grip.slide), @distance_to_grip(game, grip, place)))
 }
 
