@@ -62,7 +62,7 @@ test "a full rail ends the game, and the score is kept for that pace alone" {
 test "a worse game leaves the best score alone" {
   set_time_limit(120s)
   tab = open_tab("/")
-  tab.store(:local, "best-scores", `{"frantic":1200}`)
+  tab.store(:local, "best-scores", `{"by_pace":{"frantic":1200}}`)
   idle_to_the_end(tab)
   expect tab.texts(css(".results dd"))[2] == "1,200"
 }
