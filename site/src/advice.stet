@@ -1,8 +1,9 @@
 // The words beside the hopper, which say what the next bead needs and what a slide would do with
 // it.
 import ./board/drawing { seconds }
+import ./rules/bay { Lane }
 import ./rules/game { Game, SlideId }
-import ./rules/outlook { Outlook, wanted_place }
+import ./rules/outlook { Fit, Outlook, outlook_for, wanted_place }
 
 pub type Mood = calm | good | hopeful | bad
 pub data Advice { headline: Text, detail: Text, mood: Mood = :calm }
@@ -40,21 +41,34 @@ pub fn on_next_bead(game: Game) -> Advice {
 }
 
 pub fn on_preview(game: Game, seen: Outlook) -> Advice {
-  landing = "in place {seen.place + 1}, after {seconds(seen.trip_ms)}"
+  is_past_end = seen.place >= game.bay(seen.slide.family).necklace.pattern.size
+  place = if is_past_end { "on the next necklace" } else { "in place {seen.place + 1}" }
+  landing = "{place}, after {seconds(seen.trip_ms)}"
   passing = if seen.overtakes > 0 { "Overtakes {seen.overtakes} and lands" } else { "Lands" }
   detail: Text = match seen.fit {
     :right => "That's just where a {seen.bead.name} goes."
     :early(count) => "It comes right if you send {count.with_noun("bead")} past it."
-    :late => "That's too late for its own place."
+    :late => "That's too late. {remedy(game, seen)}"
     :spare => spare_detail
     // The pointer is often just resting in the last bead's bay, so lead with where to go.
     :astray => return Advice {
       ..on_next_bead(game),
-      detail: "On this slide it would spoil {seen.slide.family.title}'s necklace {landing}.",
+      detail: "This slide is {seen.slide.family.title}'s, where it would be a mistake {landing}.",
     }
   }
 
   Advice { headline: "{passing} {landing}.", detail, mood: mood_of(seen) }
+}
+
+fn remedy(game: Game, late: Outlook) -> Text {
+  for lane in Lane.all {
+    slide = SlideId { ..late.slide, lane }
+    if outlook_for(game, slide)?.fit != Fit.late {
+      return "Slide {slide.number()} is quick enough."
+    }
+  }
+
+  "None of these slides is quick enough now."
 }
 
 pub fn on_bending(game: Game, slide: SlideId, is_refused: Bool) -> Advice {

@@ -25,7 +25,10 @@ test "a player who follows the advice wins the first race, at the times that wer
   expect coaching(tab)
     == ["Lands in place 1, after 7.1 s.", "It comes right if you send 1 bead past it."]
   tab.pointer_up()
-  expect coaching(tab) == ["Lands in place 2, after 7.1 s.", "That's too late for its own place."]
+  expect coaching(tab) == [
+    "Lands in place 2, after 7.1 s.",
+    "That's too late. Slide {Int(bay) * 3 + 2} is quick enough.",
+  ]
 
   wait(1s)
   point_in(tab, bay, 107.0, 148.0)
@@ -54,6 +57,7 @@ test "the preview changes under a still pointer, once it's too late to overtake"
   expect tab.count(css(".proposed.good [data-place='0']")) == 1
   wait(200ms)
   expect tab.count(css(".proposed.bad [data-place='1']")) == 1
+  expect coaching(tab)[1] == "That's too late. None of these slides is quick enough now."
 }
 
 test "the bead passes through the places where the strobe showed it" {
