@@ -12,9 +12,11 @@ test "each number key flicks onto the slide that shows it" {
 }
 
 test "a key that's held flicks once" {
+  key = each("3", "enter", "space")
   tab = open_tab("/")
-  tab.key_down("3")
-  tab.key_repeat("3")
+  tab.focus("Flick onto slide 3")
+  tab.key_down(key)
+  tab.key_repeat(key)
   expect tab.count(css(".rider")) == 1
 }
 

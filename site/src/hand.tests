@@ -117,3 +117,20 @@ test "a tap on a slide's button sends one bead, and not two" {
   tab.tap("Flick onto slide 5")
   expect tab.count(css(".rider")) == 1
 }
+
+test "a press that opens the browser's menu flicks nothing" {
+  tab = open_tab("/")
+  point_in(tab, :ember, 190.0, 35.0)
+  tab.right_click(css(".board"))
+  tab.key_down("ctrl")
+  tab.pointer_down()
+  tab.pointer_up()
+  expect tray(tab).size == 2
+}
+
+test "the page survives random use" {
+  set_time_limit(120s)
+  tab = open_tab("/")
+  tab.set_frame_rate(4)
+  tab.run_random_steps(40)
+}

@@ -23,6 +23,9 @@ fn place_of(event: PointerEvent) -> Point {
   Point(event.x, event.y).times(screen.plan.width / event.width)
 }
 
+// Any other press may open a menu, which would swallow the release.
+fn is_plain_press(event: PointerEvent) -> Bool { event.button == 0 and not event.ctrl }
+
 pub view Board() {
   <svg
     class="board"
@@ -30,7 +33,7 @@ pub view Board() {
     role="group"
     aria-label="The workbench"
     class.aiming={hand.preview is not none}
-    on.pointerdown={if event.button == 0 { hand.press(screen.plan, event.id, place_of(event)) }}
+    on.pointerdown={if is_plain_press(event) { hand.press(screen.plan, event.id, place_of(event)) }}
     on.pointermove={hand.move(screen.plan, event.id, place_of(event))}
     on.pointerup={hand.release(event.id)}
     on.pointerleave={hand.look_away()}

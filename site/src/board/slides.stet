@@ -51,8 +51,8 @@ pub view SlideButton(id: SlideId) {
     on.blur={hand.look_away()}
     on.pointerdown={press(event)}
     on.click={click()}
-    on.keydown.enter={session.flick(id)}
-    on.keydown.space.prevent={session.flick(id)}
+    on.keydown.enter={if not event.repeat { session.flick(id) }}
+    on.keydown.space.prevent={if not event.repeat { session.flick(id) }}
   >
     <rect width={button_width} height={button_height} rx="18"/>
     <circle cx="18" cy="18" r="11"/>
