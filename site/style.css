@@ -22,7 +22,8 @@ main.dark {
 
 dialog { width: min(36rem, 100vw - 1.5rem); color: var(--cream); background: #221a42; border: 1px solid #f0c05a55 }
 dialog::backdrop { background: #0b081a99 }
-dialog h2 { font-size: 1.8rem; font-style: italic; font-weight: 500 }
+dialog kbd { color: var(--cream); border-color: var(--dim) }
+dialog h2 { font: italic 500 2rem var(--font-heading) }
 
 .calm { --mood: var(--cream) }
 .good { --mood: var(--right) }

@@ -1,6 +1,7 @@
 .welcome {
   position: absolute;
-  inset: 1.7% 0 auto;
+  z-index: 2;
+  inset: 3% 0 auto;
   display: grid;
   justify-items: center;
   gap: 0.6em;
@@ -11,14 +12,15 @@
   text-align: center;
   background: #1b1538;
   border: 1px solid #f0c05a66;
-  border-top: 0;
-  border-radius: 0 0 1em 1em;
+  border-radius: 1em;
   box-shadow: 0 0.5em 1.5em #0006;
 }
 
 p { margin: 0; font-family: var(--font-heading); font-style: italic; line-height: 1.25 }
 .choice { display: flex; align-items: center; gap: 1rem; color: var(--brass); font-size: 0.95rem }
-[aria-pressed="true"] { color: var(--night); background: var(--brass) }
+.segmented { background: var(--velvet) }
+button { color: var(--cream) }
+button[aria-pressed="true"] { color: var(--night); background: var(--brass) }
 
 :global(.tall) .welcome { inset: 0 0 auto; padding: 0.1em; border: 0; border-radius: var(--radius) }
 :global(.tall) p { display: none }

@@ -1,4 +1,6 @@
 .board {
+  position: relative;
+  z-index: 1;
   display: block;
   width: 100%;
   font-variant-numeric: tabular-nums;
@@ -21,5 +23,5 @@
 
 .wanting .cushion { fill: color-mix(in srgb, var(--glow) 13%, #171230); stroke-opacity: 0.85 }
 .bay-name { fill: var(--glow); font: italic 22px var(--font-heading) }
-.eyelet { fill: var(--night); stroke: var(--cream); stroke-width: 3 }
+.stud { fill: var(--glow); stroke: var(--night); stroke-width: 2 }
 .refused { fill: none; stroke: var(--wrong); stroke-width: 3; stroke-dasharray: 7 7 }

@@ -89,8 +89,8 @@ view BayView(family: Family) {
       <Wire id={id}/>
       <g transform="{move_to(corner)} scale({screen.plan.button_scale})"><SlideButton id={id}/></g>
     }
-    <circle class="eyelet" r="8" transform={move_to(curve.start)}/>
-    <circle class="eyelet" r="8" transform={move_to(curve.finish)}/>
+    <circle class="stud" r="7" transform={move_to(curve.start)}/>
+    <circle class="stud" r="7" transform={move_to(curve.finish)}/>
     if @aimed is some(seen) {
       <Strobe ride={session.current.slide(seen.slide)} kind={seen.bead}/>
     }

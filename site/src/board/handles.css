@@ -1,5 +1,5 @@
 .handle { cursor: move; outline: none }
-.locked { cursor: not-allowed }
+.locked { cursor: not-allowed; opacity: 1 }
 .reach { fill: var(--metal); fill-opacity: 0; transition: fill-opacity 0.12s }
 .gripped .reach { fill-opacity: 0.3 }
 .handle:focus-visible .reach { stroke: white; stroke-width: 2 }

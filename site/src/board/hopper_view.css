@@ -2,6 +2,7 @@
 .jammed { --alarm: var(--wrong) }
 
 .glassware { fill: #b9c8ff14; stroke: #cbd5ff70; stroke-width: 2 }
+.heaped { opacity: 0.8 }
 .shine { fill: none; stroke: #ffffff2e; stroke-width: 3 }
 .brass { fill: none; stroke: var(--brass); stroke-width: 5 }
 .tray, .gate { stroke: var(--alarm); transition: stroke 0.3s }

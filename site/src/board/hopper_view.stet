@@ -1,15 +1,16 @@
 // The hopper's funnel and tube, the gate that keeps its beat, and the tray.
+import ../rules/bead { Bead }
 import ../rules/hopper { Hopper }
 import ../rules/point { Point }
 import ./beads { GlassBead }
+import ./drawing { move_to }
 
 const tray_places: List<Point> = [Point(0.0, 0.0), Point(47.0, 4.0), Point(83.0, 1.0)]
 
-// These run up the tube and into the funnel. Any further beads are out of sight.
+// These run up the tube to the neck of the funnel. Any further beads are out of sight.
 const tube_places: List<Point> = [
   Point(142.0, -12.0), Point(177.0, -15.0), Point(212.0, -18.0), Point(247.0, -21.0),
-  Point(282.0, -24.0), Point(317.0, -27.0), Point(352.0, -31.0), Point(376.0, -57.0),
-  Point(358.0, -88.0), Point(394.0, -90.0),
+  Point(282.0, -24.0), Point(317.0, -27.0), Point(352.0, -31.0), Point(379.0, -51.0),
 ]
 
 fn place_of(position: Int, in_tray: Int) -> Point? {
@@ -27,8 +28,9 @@ pub view HopperView(supply: Hopper) {
       class="glassware"
       d="M120-31L340-50Q354-52 350-62L306-116H448L400-58Q396-12 350-9L120 11"
     />
-    <path class="shine" d="M132-26L320-42M326-106L344-83"/>
-    <path class="brass" d="M302-117H452"/>
+    <Heap/>
+    <path class="shine" d="M132-26L320-42"/>
+    <path class="brass" d="M302-117H452M341-69H412"/>
     <circle class="spotlight" r="33"/>
     <path class="brass tray" d="M-31 8Q-26 28 0 27L104 19 120 11"/>
     for position, bead in @line key @taken + position {
@@ -45,6 +47,19 @@ pub view HopperView(supply: Hopper) {
     }
     <Gate share={supply.beat_progress()}/>
   </g>
+}
+
+// The beads that are heaped in the funnel are only for show.
+view Heap() {
+  for row in 0..3 {
+    for column in 0..row + 3 {
+      place = Point(356.0 - 10.5 * F64(row) + 21.0 * F64(column), -82.0 - 18.0 * F64(row))
+      turn = (row * 7 + column * 4) % Bead.all.size
+      <g class="heaped" transform="{move_to(place)} rotate({turn * 50}) scale(0.68)">
+        <GlassBead kind={Bead.all[turn]}/>
+      </g>
+    }
+  }
 }
 
 // The dial fills up, and then the next bead drops.

@@ -66,13 +66,13 @@ pub view Hanging(
   >
     <g opacity={@flown.powi(4)}>
       <path class="string" d={loop_path}/>
-      <text y="66">{verdict(hung)}</text>
+      <text y="60">{verdict(hung)}</text>
     </g>
-    for place, arrival in hung.threaded key place {
+    for place, arrival in reverse hung.threaded key place {
       // The last bead runs along the thread before they all leave.
       run = if place == @length - 1 { ease_out(progress(age_ms, thread.run_ms)) } else { 1.0 }
       spot = bay.plus(thread.on_way_to(place, @length, run)).toward(on_loop(place, @length), @flown)
-      <g class="hung" data-place={place} transform="{move_to(spot)} scale({1.0 - 0.34 * @flown})">
+      <g class="hung" data-place={place} transform="{move_to(spot)} scale({1.0 - 0.38 * @flown})">
         <GlassBead kind={arrival.bead}/>
         if not hung.is_right_at(place) { <MistakeMark/> }
       </g>

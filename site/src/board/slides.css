@@ -1,7 +1,7 @@
 path { fill: none; stroke-linecap: round }
 
 .halo { stroke: var(--metal); stroke-width: 20; opacity: 0; transition: opacity 0.12s }
-.aimed .halo { opacity: 0.22 }
+.aimed .halo, .suggested .halo { opacity: 0.22 }
 .shadow { stroke: #0000004d; stroke-width: 5 }
 .wire { stroke: var(--metal); stroke-width: 4.5 }
 .gleam { stroke: #ffffff80; stroke-width: 1 }
@@ -15,3 +15,9 @@ path { fill: none; stroke-linecap: round }
 .slide-button:focus-visible rect { stroke: white; stroke-opacity: 1; stroke-width: 2.5 }
 .key { fill: var(--night); font-size: 14px; font-weight: 700; text-anchor: middle }
 .trip { fill: var(--cream); font-size: 14px; font-weight: 600; text-anchor: end }
+
+@media (prefers-reduced-motion: no-preference) {
+  .suggested:not(.aimed) .halo { animation: beckon 0.9s infinite alternate }
+}
+
+@keyframes beckon { to { opacity: 0.04 } }

@@ -15,7 +15,12 @@ pub view Wire(id: SlideId) {
   live shape = session.current.slide(id).shape
   live path = path_of(@shape)
 
-  <g class="slide {id.lane.name}" class.aimed={hand.aim == id}>
+  // The slide that the opening advice speaks of glows until the game begins.
+  live is_suggested = not session.current.has_begun()
+    and id.lane == :silver
+    and session.current.next_bead()?.family == id.family
+
+  <g class="slide {id.lane.name}" class.aimed={hand.aim == id} class.suggested={@is_suggested}>
     <path class="halo" d={@path}/>
     <path class="shadow" d={@path} transform="translate(0 5)"/>
     <path class="wire" d={@path}/>
