@@ -5,7 +5,8 @@ import ./point { Point }
 // In the picture's units a second, each second. It's low, so that there's time to watch a race.
 pub const gravity = 130.0
 
-const pieces = 200
+// Most curves need far fewer, but a bead that barely clears a hump lingers on a very short stretch.
+const pieces = 1000
 
 // A place on the curve, with a bead's speed there and how long it takes to get there.
 data Station { place: Point, speed: F64, seconds: F64 }

@@ -13,9 +13,9 @@ fn simulated_path(shape: Curve) -> List<Point> {
     to = shape.at((F64(piece + 1) / 2000.0).powi(2))
     length = from.distance_to(to)
     while ahead < length {
-      if ticks % 20 == 0 { path.push(from.toward(to, ahead / length)) }
-      speed += gravity * (to.y - from.y) / length / 20_000.0
-      ahead += speed / 20_000.0
+      if ticks % 100 == 0 { path.push(from.toward(to, ahead / length)) }
+      speed += gravity * (to.y - from.y) / length / 100_000.0
+      ahead += speed / 100_000.0
       ticks += 1
       if speed <= 0.0 { panic("the bead is stranded") }
     }
@@ -28,6 +28,10 @@ fn simulated_path(shape: Curve) -> List<Point> {
 
 test "a bead gets down every slide when and where Newton's law says" (shape: Curve) {
   set_time_limit(120s)
+  expect_newtonian(shape)
+}
+
+fn expect_newtonian(shape: Curve) {
   slide = Slide.along(shape) else return
   path = simulated_path(shape)
   expect (path.size - slide.ride_ms).abs() <= slide.ride_ms / 200
@@ -48,4 +52,15 @@ test "a slide may dip below its end, and may have a hump" {
 test "a handle that's pulled too far stops at the last shape that works" {
   bent = straight().bent_toward(:lower, Point(220.0, -60.0))
   expect bent.shape == Curve(110, 50, 220, -99)
+}
+
+// A bead all but stops on top of these, so their times are the hardest to get right.
+test "the highest humps that are allowed follow Newton's law too" {
+  set_time_limit(120s)
+  (upper_x, lower_x) = each((110, 220), (390, -30), (-30, 390), (390, 390), (-30, -30))
+  for upper_y in 1..=162 {
+    var shape = Curve(upper_x, upper_y, lower_x, -180)
+    while shape.would_strand() { shape.lower.y += 1 }
+    expect_newtonian(shape)
+  }
 }
