@@ -46,8 +46,8 @@ place in line that the rules' preview gave, and that no bead is left on a slide 
 the page's words, tags and drawings show those same times and places is only tested.
 
 **Beads are threaded in the order they arrive.** It's proved that each landing takes the bay's
-earliest bead, never before it's due, and adds it to the end of the necklace without disturbing the
-rest. That a finished necklace then hangs on the rail with its mistakes is only tested.
+earliest bead, and adds it to the end of the necklace without disturbing the rest. That the game
+lands no bead ahead of its time, and hangs a finished necklace with its mistakes, is only tested.
 
 **An occupied slide can't be bent.** It's proved that a bend is refused exactly when a bead is on
 that slide, and that it leaves the bay's other slides and its beads alone.

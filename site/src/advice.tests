@@ -8,3 +8,13 @@ test "a preview never names a place that the necklace hasn't got" {
   said = on_preview(game, outlook_for(game, slide) else panic("there's a bead"))
   expect "{said.headline} {said.detail}".contains("on the next necklace, after 7.1 s")
 }
+
+test "the advice asks for an overtake only when there's a bead to pass" {
+  var game = Game(:gentle, 1)
+  expect game.flick(SlideId { family: game.hopper.line[0].family, lane: :silver })
+  expect on_next_bead(game).detail == "It has to overtake, so give it a quicker slide."
+  expect game.flick(SlideId { family: game.hopper.line[0].family, lane: :copper })
+  expect on_next_bead(game).headline == "The tray is empty."
+  _ = game.advance(3600)
+  expect on_next_bead(game).detail == "It has come early, so buy it time on a slow slide."
+}

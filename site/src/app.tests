@@ -95,6 +95,7 @@ test "a finished necklace hangs on the rail with its mistakes, and a longer one 
     expect (tab.count(css(".hung[data-place='{place}'] .mistake")) == 1) == wrong.has(place)
   }
 
+  expect place_of(tab, ".hung[data-place='0']").x < place_of(tab, ".hung[data-place='5']").x
   expect pattern(tab, :ember).size == 8 and threaded(tab, :ember).is_empty()
 }
 

@@ -34,7 +34,7 @@ test "a player who follows the advice wins the first race, at the times that wer
   point_in(tab, bay, 107.0, 148.0)
   expect coaching(tab)[0] == "Overtakes 1 and lands in place 1, after 3.3 s."
   expect [bead_over(tab, 0), bead_over(tab, 1)] == [second, first]
-  expect tab.texts(css(".arrival")) == ["6.1 s", "3.3 s"]
+  expect tab.texts(css(".arrival")) == ["6.1 s", "3.3 s"] and tab.count(css(".matching")) == 2
   tab.pointer_down()
   tab.pointer_up()
 
