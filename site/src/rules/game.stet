@@ -59,7 +59,7 @@ pub fn Game.is_occupied(self, id: SlideId) -> Bool { @bay(id.family).is_occupied
 
 // The pace is settled once the game has begun.
 pub fn Game.choose(edit self, pace: Pace) {
-  if not @has_begun() { @hopper.pace = pace }
+  if not @has_begun() { @hopper.set_pace(pace) }
 }
 
 pub fn Game.has_begun(self) -> Bool { @hopper.taken > 0 }

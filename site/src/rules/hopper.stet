@@ -28,7 +28,7 @@ pub proof fn speeds_up_gradually(pace: Pace, beats: Size, next: Size) {
 }
 
 pub type Hopper {
-  pub pace: Pace,
+  pub readonly pace: Pace,
   // The first `in_tray` of these have dropped, and can be flicked in turn.
   pub readonly line: List<Bead> = [],
   pub readonly in_tray: Int = 0,
@@ -37,8 +37,15 @@ pub type Hopper {
   ms_into_beat: Int = 0,
 }
   claim 0 <= @in_tray <= tray_size and @in_tray <= @line.size
+  claim 0 <= @ms_into_beat < beat_ms(@pace, @beats)
 
 pub fn Hopper.new(pace: Pace) -> Hopper { Hopper { pace } }
+
+// The beat starts over, since it may already have run for longer than the new pace allows.
+pub fn Hopper.set_pace(edit self, pace: Pace) {
+  @pace = pace
+  @ms_into_beat = 0
+}
 
 pub fn Hopper.load(edit self, beads: [Bead]) { @line.extend(beads) }
 
@@ -59,10 +66,22 @@ pub fn Hopper.is_jammed(self) -> Bool { @in_tray == tray_size and @line.size > t
 
 pub fn Hopper.drop_bead(edit self) { @in_tray = min(@in_tray + 1, min(tray_size, @line.size)) }
 
+// How long the hopper must have run, if each of its beats lasted as long as the formula says.
+pub spec fn Hopper.running_ms(self) -> Int { ms_for_beats(@pace, @beats) + @ms_into_beat }
+
+spec fn ms_for_beats(pace: Pace, beats: Size) -> Int {
+  if beats == 0 { 0 } else { ms_for_beats(pace, beats - 1) + beat_ms(pace, beats - 1) }
+}
+
 // Lets a millisecond pass, and returns true if a beat falls on it.
 pub fn Hopper.tick(edit self) -> Bool {
+  claim @running_ms() == old @running_ms() + 1
+  claim @beats == old @beats + (if result { 1 } else { 0 })
+  claim identical(self, Hopper { ..old self, beats: @beats, ms_into_beat: @ms_into_beat })
+
+  length = @beat_length()
   @ms_into_beat += 1
-  if @ms_into_beat < @beat_length() { return false }
+  if @ms_into_beat < length { return false }
   @ms_into_beat = 0
   @beats += 1
   true

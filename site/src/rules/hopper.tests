@@ -16,3 +16,28 @@ test "only beads that have dropped can be taken, and they come in order" {
   expect hopper.take_front() == Bead.star
   expect hopper.take_front() is none
 }
+
+// A game has 69 beads, so this goes well past the end of one.
+test "the beats keep quickening, until they're 0.6 s apart" {
+  (pace, expected) = each(
+    (Pace.gentle, [3600, 2700, 2160, 1800, 1440, 1200]),
+    (Pace.brisk, [2400, 1800, 1440, 1200, 960, 800]),
+    (Pace.frantic, [1500, 1125, 900, 750, 600, 600]),
+  )
+  var hopper = Hopper(pace), gaps = List<Int>()
+  for _ in 0..=120 {
+    var gap = 1
+    while not hopper.tick() { gap += 1 }
+    gaps.push(gap)
+  }
+
+  expect [0, 20, 40, 60, 90, 120].map(beat => gaps[beat]) == expected
+}
+
+test "a new pace starts its beat afresh" {
+  var hopper = Hopper(:gentle)
+  for _ in 0..1800 { _ = hopper.tick() }
+  expect hopper.beat_progress() == 0.5
+  hopper.set_pace(:frantic)
+  expect hopper.beat_progress() == 0.0 and hopper.beat_length() == 1500
+}
