@@ -58,7 +58,7 @@ pub fn Bay.is_occupied(self, lane: Lane) -> Bool { @riders.any(rider => rider.la
 // Gives a slide a new shape, and returns false if it's occupied.
 pub fn Bay.bend(edit self, lane: Lane, take bent: Slide) -> Bool {
   claim result == every rider in old @riders { rider.lane != lane }
-  claim if result { @slide(lane).shape == bent.shape } else { identical(self, old self) }
+  claim if result { identical(@slide(lane), bent) } else { identical(self, old self) }
   claim every other: Lane { other == lane or identical(@slide(other), old @slide(other)) }
   claim identical(@riders, old @riders) and identical(@necklace, old @necklace)
 

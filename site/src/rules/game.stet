@@ -1,6 +1,6 @@
 // A whole game: the hopper, three bays, and the rail where finished necklaces hang.
 import random { Rng }
-import ./bay { Bay, Lane }
+import ./bay { Bay, Lane, Preview, Rider }
 import ./bead { Bead, Family }
 import ./hopper { Hopper, Pace }
 import ./jumble
@@ -35,6 +35,10 @@ pub type Game {
   // No bead is ever left on a slide once its time is up.
   claim every bay in @bays {
     every rider in bay.riders { rider.lands_at > @now }
+  }
+  // Only `bend` changes a slide, so nothing gets around its refusal of an occupied one.
+  claim every method except [bend] {
+    every id: SlideId { identical(@slide(id), old @slide(id)) }
   }
 
 pub fn Game.new(pace: Pace, seed: Int) -> Game {
@@ -79,12 +83,33 @@ pub fn Game.score(self) -> Int {
 
 // Sends the next bead down a slide, and returns false if there isn't one.
 pub fn Game.flick(edit self, onto: SlideId) -> Bool {
-  spec promised = (old self).bay(onto.family).preview(onto.lane, old @now)
+  spec was = (old self).bay(onto.family)
+  spec promised = was.preview(onto.lane, old @now)
   claim result == ((old self).next_bead() is not none)
-  claim if result {
-    @bay(onto.family).riders[promised.ahead].lands_at == promised.lands_at
-      and (old self).next_bead() == @bay(onto.family).riders[promised.ahead].bead
+  claim result or identical(self, old self)
+
+  // The bead rides the chosen slide, with the time and the place in line that the preview gave.
+  claim if (old self).next_bead() is some(bead) {
+    Preview { lands_at, ahead, overtakes } = promised
+    rider = Rider { bead, lane: onto.lane, flicked_at: @now, lands_at, overtakes }
+    @bay(onto.family).riders == was.riders[..ahead] + [rider] + was.riders[ahead..]
   }
+
+  // It leaves the hopper, and no other bead does.
+  claim if result {
+    @hopper.line == old @hopper.line[1..]
+      and @hopper.in_tray == old @hopper.in_tray - 1
+      and @hopper.taken == old @hopper.taken + 1
+  }
+
+  // Nothing else changes.
+  claim every family: Family {
+    family == onto.family or identical(@bay(family), old @bay(family))
+  }
+
+  claim identical(@bay(onto.family).necklace, was.necklace)
+  claim @hopper.pace == old @hopper.pace and @hopper.running_ms() == old @hopper.running_ms()
+  claim @now == old @now and identical(@rail, old @rail)
 
   if @is_shut() { return false }
   bead = @hopper.take_front() else return false
@@ -95,7 +120,18 @@ pub fn Game.flick(edit self, onto: SlideId) -> Bool {
 // Gives a slide a new shape, and returns false if it's occupied.
 pub fn Game.bend(edit self, id: SlideId, take bent: Slide) -> Bool {
   claim result == not (old self).is_occupied(id)
-  claim result or identical(self, old self)
+  claim result == every rider in old @bay(id.family).riders { rider.lane != id.lane }
+  claim if result { identical(@slide(id), bent) } else { identical(self, old self) }
+
+  // Nothing else changes.
+  claim every family: Family {
+    family == id.family or identical(@bay(family), old @bay(family))
+  }
+
+  claim every other: SlideId { other == id or identical(@slide(other), old @slide(other)) }
+  claim identical(@bay(id.family).riders, old @bay(id.family).riders)
+  claim identical(@bay(id.family).necklace, old @bay(id.family).necklace)
+  claim @now == old @now and identical(@rail, old @rail) and identical(@hopper, old @hopper)
 
   @bays[Int(id.family)].bend(id.lane, bent)
 }
