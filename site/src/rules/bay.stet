@@ -102,6 +102,7 @@ pub fn Bay.land(edit self, now: Int, edit rng: Rng) -> Necklace? {
   claim if result is some(strung) {
     strung.threaded == old @necklace.threaded + [arrival_of(old @riders[0])]
       and strung.pattern == old @necklace.pattern
+      and strung.family == old @necklace.family
       and @riders == old @riders[1..]
       and if strung.is_finished() { @necklace.threaded.is_empty() } else { @necklace == strung }
   }
@@ -112,7 +113,7 @@ pub fn Bay.land(edit self, now: Int, edit rng: Rng) -> Necklace? {
       and every rider in @riders { old @riders[0].lands_at <= rider.lands_at }
   }
 
-  claim identical(@slides, old @slides)
+  claim identical(@slides, old @slides) and @necklace.family == old @necklace.family
 
   if @riders.is_empty() or @riders[0].lands_at > now { return none }
   @necklace.thread(arrival_of(@riders.remove(0)))

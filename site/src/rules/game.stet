@@ -4,6 +4,7 @@ import ./bay { Bay, Lane, Preview, Rider }
 import ./bead { Bead, Family }
 import ./hopper { Hopper, Pace }
 import ./jumble
+import ./ledger { begins_with, came_in_order, hanging, landed }
 import ./necklace { Necklace }
 import ./slide { Slide }
 
@@ -36,6 +37,18 @@ pub type Game {
   claim every bay in @bays {
     every rider in bay.riders { rider.lands_at > @now }
   }
+  // No bead is threaded ahead of its time, or after one that arrived later.
+  claim every bay in @bays { came_in_order(landed(bay, @rail), @now) }
+  // A bead that has been threaded keeps its place, on the thread and then on the rail.
+  claim every method {
+    every family: Family {
+      begins_with(landed(@bay(family), @rail), old landed(@bay(family), @rail))
+    }
+  }
+  // Only finished necklaces hang, and each stays on its hook as it was hung.
+  claim every hung in @rail { hung.is_finished() }
+  claim every method { begins_with(@rail, old @rail) }
+  claim every family: Family { @bays[Int(family)].necklace.family == family }
   // Only `bend` changes a slide, so nothing gets around its refusal of an occupied one.
   claim every method except [bend] {
     every id: SlideId { identical(@slide(id), old @slide(id)) }
@@ -138,6 +151,8 @@ pub fn Game.bend(edit self, id: SlideId, take bent: Slide) -> Bool {
 
 // Time passes a millisecond at a time, so the frame rate can't change what happens.
 pub fn Game.advance(edit self, ms: Int) -> List<Event> {
+  claim @now == old @now + max(ms, 0)
+
   var events = List<Event>()
   for _ in 0..ms {
     @tick_bays(edit events)
@@ -150,10 +165,39 @@ pub fn Game.advance(edit self, ms: Int) -> List<Event> {
 fn Game.tick_bays(edit self, edit events: List<Event>) {
   @now += 1
   for i in 0..3 {
-    while @bays[i].land(@now, edit @rng) is some(strung) {
-      if strung.is_finished() { @rail.push(strung) }
-      events.push(:landed(strung))
-    }
+    land_due(edit @bays[i], edit @rail, @now, edit @rng, edit events)
+  }
+}
+
+// Threads a bay's beads that are due at `now`, and hangs any necklace that they finish.
+fn land_due(
+  edit bay: Bay,
+  edit rail: List<Necklace>,
+  now: Int,
+  edit rng: Rng,
+  edit events: List<Event>,
+) {
+  spec family = old bay.necklace.family
+  proved require every rider in bay.riders { rider.lands_at >= now }
+  proved require came_in_order(landed(bay, rail), now)
+  proved require every hung in rail { hung.is_finished() }
+  claim every rider in bay.riders { rider.lands_at > now }
+  claim came_in_order(landed(bay, rail), now)
+  claim begins_with(landed(bay, rail), old landed(bay, rail))
+  claim begins_with(rail, old rail) and every hung in rail { hung.is_finished() }
+  claim every other: Family {
+    other == family or hanging(rail, other) == hanging(old rail, other)
+  }
+
+  claim every lane: Lane { identical(bay.slide(lane), (old bay).slide(lane)) }
+  claim bay.necklace.family == family
+
+  while bay.land(now, edit rng) is some(strung) {
+    invariant every rider in bay.riders { rider.lands_at >= now }
+    invariant came_in_order(landed(bay, rail), now)
+
+    if strung.is_finished() { rail.push(strung) }
+    events.push(:landed(strung))
   }
 }
 

@@ -55,11 +55,11 @@ test "whatever is flicked and bent, beads land as their previews said" (
   }
 
   events.append(game.advance(15_400))
-  landed = events.filter_map(kept_promise)
+  landings = events.filter_map(kept_promise)
 
   // Beads that spilled during the last wait land too, and nothing was promised of those.
   expected = promised.sorted_by(promise => (promise.at, Int(promise.family)))
-  expect landed.filter(landing => promised.has(landing)) == expected
+  expect landings.filter(landing => promised.has(landing)) == expected
 }
 
 fn kept_promise(event: Event) -> Promise? {
