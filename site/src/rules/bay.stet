@@ -88,6 +88,11 @@ pub fn Bay.launch(edit self, bead: Bead, lane: Lane, now: Int) {
   claim @riders[promised.ahead].bead == bead and @riders[promised.ahead].lane == lane
   claim @riders[promised.ahead].lands_at == promised.lands_at
   claim @riders[..promised.ahead] + @riders[promised.ahead + 1..] == old @riders
+  claim is_permutation(
+    @riders.map(arrival_of),
+    (old @riders).map(arrival_of)
+      + [Threaded { bead, landed_at: promised.lands_at, overtook: promised.overtakes }],
+  )
   claim identical(@slides, old @slides) and identical(@necklace, old @necklace)
 
   Preview { lands_at, ahead, overtakes } = @preview(lane, now)
@@ -123,7 +128,7 @@ pub fn Bay.land(edit self, now: Int, edit rng: Rng) -> Necklace? {
   replace(edit @necklace, next)
 }
 
-fn arrival_of(rider: Rider) -> Threaded {
+pub fn arrival_of(rider: Rider) -> Threaded {
   claim result.bead == rider.bead and result.landed_at == rider.lands_at
 
   Threaded { bead: rider.bead, landed_at: rider.lands_at, overtook: rider.overtakes }

@@ -4,8 +4,10 @@ import ./bay { Bay, Lane, Preview, Rider }
 import ./bead { Bead, Family }
 import ./hopper { Hopper, Pace }
 import ./jumble
-import ./ledger { begins_with, came_in_order, hanging, landed }
-import ./necklace { Necklace }
+import ./ledger {
+  Departure, beads_of, begins_with, came_in_order, hanging, landed, procession, promised_in,
+}
+import ./necklace { Necklace, Threaded }
 import ./slide { Slide }
 
 // The hopper shuts once this many necklaces are finished.
@@ -32,10 +34,22 @@ pub type Game {
   pub readonly rail: List<Necklace> = [],
   bays: [Bay; 3],
   rng: Rng,
+  // Only proofs remember this.
+  departures: ProofOnly<List<Departure>> = proof_only([]),
 }
   // No bead is ever left on a slide once its time is up.
   claim every bay in @bays {
     every rider in bay.riders { rider.lands_at > @now }
+  }
+  // No bead is lost, doubled or retimed: a bay has just the beads that were sent to it.
+  claim every family: Family {
+    is_permutation(procession(@bays[Int(family)], @rail), promised_in(@departures, family))
+  }
+  // The departures are just the beads that have left the hopper, which they do from the front.
+  claim @departures.size == @hopper.taken
+  claim every method { begins_with(@departures, old @departures) }
+  claim every method {
+    begins_with(beads_of(@departures) + @hopper.line, beads_of(old @departures) + old @hopper.line)
   }
   // No bead is threaded ahead of its time, or after one that arrived later.
   claim every bay in @bays { came_in_order(landed(bay, @rail), @now) }
@@ -127,6 +141,17 @@ pub fn Game.flick(edit self, onto: SlideId) -> Bool {
   if @is_shut() { return false }
   bead = @hopper.take_front() else return false
   @bays[Int(onto.family)].launch(bead, onto.lane, @now)
+  spec arrival = Threaded { bead, landed_at: promised.lands_at, overtook: promised.overtakes }
+  @departures = proof_only(@departures + [Departure { family: onto.family, promised: arrival }])
+  prove every family: Family {
+    promised_in(@departures, family)
+      == promised_in(old @departures, family) + (if family == onto.family { [arrival] } else { [] })
+  }
+
+  prove is_permutation(
+    procession(@bays[Int(onto.family)], @rail),
+    procession(was, @rail) + [arrival],
+  )
   true
 }
 
@@ -182,6 +207,7 @@ fn land_due(
   proved require came_in_order(landed(bay, rail), now)
   proved require every hung in rail { hung.is_finished() }
   claim every rider in bay.riders { rider.lands_at > now }
+  claim procession(bay, rail) == old procession(bay, rail)
   claim came_in_order(landed(bay, rail), now)
   claim begins_with(landed(bay, rail), old landed(bay, rail))
   claim begins_with(rail, old rail) and every hung in rail { hung.is_finished() }
@@ -194,6 +220,7 @@ fn land_due(
 
   while bay.land(now, edit rng) is some(strung) {
     invariant every rider in bay.riders { rider.lands_at >= now }
+    invariant procession(bay, rail) == old procession(bay, rail)
     invariant came_in_order(landed(bay, rail), now)
 
     if strung.is_finished() { rail.push(strung) }

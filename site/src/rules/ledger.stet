@@ -1,7 +1,18 @@
 // The terms in which the game's claims follow a bead from the tray to the rail. None of this runs.
-import ./bay { Bay }
-import ./bead { Family }
+import ./bay { Bay, arrival_of }
+import ./bead { Bead, Family }
 import ./necklace { Necklace, Threaded }
+
+// A bead that has left the tray, with the bay that it went to and the landing that it was promised.
+pub data Departure { family: Family, promised: Threaded }
+
+pub spec fn promised_in(departures: [Departure], family: Family) -> [Threaded] {
+  departures.filter(departure => departure.family == family).map(departure => departure.promised)
+}
+
+pub spec fn beads_of(departures: [Departure]) -> [Bead] {
+  departures.map(departure => departure.promised.bead)
+}
 
 // The beads on a family's finished necklaces, from the first that was threaded to the last.
 pub spec fn hanging(rail: [Necklace], family: Family) -> [Threaded] {
@@ -11,6 +22,11 @@ pub spec fn hanging(rail: [Necklace], family: Family) -> [Threaded] {
 // Every bead that has landed in a bay: those that hang, and then those on its thread.
 pub spec fn landed(bay: Bay, rail: [Necklace]) -> [Threaded] {
   hanging(rail, bay.necklace.family) + bay.necklace.threaded
+}
+
+// Every bead that's in a bay or hangs from its necklaces. A landing doesn't change this.
+pub spec fn procession(bay: Bay, rail: [Necklace]) -> [Threaded] {
+  landed(bay, rail) + bay.riders.map(arrival_of)
 }
 
 pub spec fn came_in_order(arrivals: [Threaded], now: Int) -> Bool {
