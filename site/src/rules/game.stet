@@ -2,10 +2,11 @@
 import random { Rng }
 import ./bay { Bay, Lane, Preview, Rider }
 import ./bead { Bead, Family }
-import ./hopper { Hopper, Pace }
+import ./hopper { Hopper, Pace, tray_size }
 import ./jumble
 import ./ledger {
-  Departure, beads_of, begins_with, came_in_order, hanging, landed, procession, promised_in,
+  Departure, are_on_schedule, beads_of, begins_with, came_in_order, hanging, landed, patterns,
+  procession, promised_in,
 }
 import ./necklace { Necklace, Threaded }
 import ./slide { Slide }
@@ -59,10 +60,19 @@ pub type Game {
       begins_with(landed(@bay(family), @rail), old landed(@bay(family), @rail))
     }
   }
+  // A necklace keeps its pattern too, so a mistake is never mended and a right bead stays right.
+  claim every method {
+    every family: Family {
+      begins_with(patterns(@bay(family), @rail), old patterns(@bay(family), @rail))
+    }
+  }
   // Only finished necklaces hang, and each stays on its hook as it was hung.
   claim every hung in @rail { hung.is_finished() }
   claim every method { begins_with(@rail, old @rail) }
   claim every family: Family { @bays[Int(family)].necklace.family == family }
+  claim every method {
+    if old @has_begun() { @hopper.pace == old @hopper.pace }
+  }
   // Only `bend` changes a slide, so nothing gets around its refusal of an occupied one.
   claim every method except [bend] {
     every id: SlideId { identical(@slide(id), old @slide(id)) }
@@ -178,8 +188,27 @@ pub fn Game.bend(edit self, id: SlideId, take bent: Slide) -> Bool {
 pub fn Game.advance(edit self, ms: Int) -> List<Event> {
   claim @now == old @now + max(ms, 0)
 
+  // A bead stays on its slide until its time comes, and is then threaded in that bay.
+  claim every family: Family {
+    are_on_schedule(old @bay(family).riders, @bay(family), @rail, @now)
+  }
+
+  // The hopper keeps time with the clock until it shuts, and only a full tray spills.
+  claim @is_shut() or @hopper.running_ms() == old @hopper.running_ms() + max(ms, 0)
+  claim @hopper.taken == old @hopper.taken or @hopper.in_tray == tray_size
+  claim @hopper.taken == old @hopper.taken + spills(result)
+
   var events = List<Event>()
-  for _ in 0..ms {
+  for elapsed in 0..ms {
+    invariant @now == old @now + elapsed
+    invariant every family: Family {
+      are_on_schedule(old @bay(family).riders, @bay(family), @rail, @now)
+    }
+
+    invariant @is_shut() or @hopper.running_ms() == old @hopper.running_ms() + elapsed
+    invariant @hopper.taken == old @hopper.taken or @hopper.in_tray == tray_size
+    invariant @hopper.taken == old @hopper.taken + spills(events)
+
     @tick_bays(edit events)
     if not @is_shut() and @hopper.tick() { @drop_bead(edit events) }
   }
@@ -187,7 +216,16 @@ pub fn Game.advance(edit self, ms: Int) -> List<Event> {
   events
 }
 
+spec fn spills(events: [Event]) -> Int { events.count(event => event is :spilled(_)) }
+
 fn Game.tick_bays(edit self, edit events: List<Event>) {
+  claim @now == old @now + 1 and identical(@hopper, old @hopper)
+  claim every family: Family {
+    are_on_schedule(old @bay(family).riders, @bay(family), @rail, @now)
+  }
+
+  claim spills(events) == spills(old events)
+
   @now += 1
   for i in 0..3 {
     land_due(edit @bays[i], edit @rail, @now, edit @rng, edit events)
@@ -210,6 +248,10 @@ fn land_due(
   claim procession(bay, rail) == old procession(bay, rail)
   claim came_in_order(landed(bay, rail), now)
   claim begins_with(landed(bay, rail), old landed(bay, rail))
+  claim begins_with(patterns(bay, rail), old patterns(bay, rail))
+  claim every hung in rail[old rail.size..] { hung.family == family }
+  claim are_on_schedule(old bay.riders, bay, rail, now)
+  claim spills(events) == spills(old events)
   claim begins_with(rail, old rail) and every hung in rail { hung.is_finished() }
   claim every other: Family {
     other == family or hanging(rail, other) == hanging(old rail, other)
@@ -230,6 +272,13 @@ fn land_due(
 
 // If the tray is full, its front bead is pushed out onto its own bay's gold slide.
 fn Game.drop_bead(edit self, edit events: List<Event>) {
+  claim every family: Family {
+    every rider in old @bay(family).riders { @bay(family).riders.has(rider) }
+  }
+
+  claim @hopper.taken - old @hopper.taken == spills(events) - spills(old events)
+  claim @hopper.taken == old @hopper.taken or old @hopper.in_tray == tray_size
+
   @restock()
   if @hopper.is_jammed() and @next_bead() is some(bead) {
     _ = @flick(SlideId { family: bead.family, lane: :gold })

@@ -10,6 +10,30 @@ test "a full tray spills its front bead down its own bay's gold slide" {
   expect game.hopper.in_tray == 3
 }
 
+test "through a whole game, a bead drops on each beat and at no other time" {
+  (pace, first_beat_ms) = each((Pace.gentle, 3600), (Pace.brisk, 2400), (Pace.frantic, 1500))
+  var game = Game(pace, 2), beats = 0
+  while not game.is_shut() {
+    length = max(first_beat_ms * 60 / (60 + beats), 600)
+    dropped = game.hopper.taken + game.hopper.in_tray
+    expect not game.advance(length - 1).has(Event.dropped)
+    expect game.hopper.taken + game.hopper.in_tray == dropped
+    expect game.advance(1).has(Event.dropped) == not game.is_shut()
+    expect game.hopper.taken + game.hopper.in_tray == dropped + (if game.is_shut() { 0 } else { 1 })
+    beats += 1
+  }
+
+  expect beats >= 69
+}
+
+test "the pace can be chosen until the first flick" {
+  var game = Game(:gentle, 1)
+  game.choose(:brisk)
+  expect game.flick(all_slides[0])
+  game.choose(:frantic)
+  expect game.hopper.pace == Pace.brisk
+}
+
 test "a game that's left alone ends with a mistake in every necklace" {
   var game = Game(:frantic, each(0..3))
   _ = game.advance(150_000)

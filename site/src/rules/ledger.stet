@@ -1,5 +1,5 @@
 // The terms in which the game's claims follow a bead from the tray to the rail. None of this runs.
-import ./bay { Bay, arrival_of }
+import ./bay { Bay, Rider, arrival_of }
 import ./bead { Bead, Family }
 import ./necklace { Necklace, Threaded }
 
@@ -27,6 +27,23 @@ pub spec fn landed(bay: Bay, rail: [Necklace]) -> [Threaded] {
 // Every bead that's in a bay or hangs from its necklaces. A landing doesn't change this.
 pub spec fn procession(bay: Bay, rail: [Necklace]) -> [Threaded] {
   landed(bay, rail) + bay.riders.map(arrival_of)
+}
+
+// The patterns of all of a bay's necklaces so far.
+pub spec fn patterns(bay: Bay, rail: [Necklace]) -> [List<Bead>] {
+  rail.filter(hung => hung.family == bay.necklace.family).map(hung => hung.pattern)
+    + [bay.necklace.pattern]
+}
+
+// Each of these riders is still on its slide if its time hasn't come, and is threaded if it has.
+pub spec fn are_on_schedule(riders: [Rider], bay: Bay, rail: [Necklace], now: Int) -> Bool {
+  every rider in riders {
+    if rider.lands_at > now {
+      bay.riders.has(rider)
+    } else {
+      landed(bay, rail).has(arrival_of(rider))
+    }
+  }
 }
 
 pub spec fn came_in_order(arrivals: [Threaded], now: Int) -> Bool {
