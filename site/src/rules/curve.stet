@@ -93,3 +93,49 @@ pub proof fn refuses_only_real_humps(curve: Curve) {
   require curve.would_strand() and curve.upper.y > 0
   claim curve.lower.y < 0 and depth(curve, 2 * curve.upper.y, -curve.lower.y) <= 0
 }
+
+// `depth` is the depth of the curve that's ridden, but for rounding, at every millionth of the way.
+pub proof fn depth_agrees_with_at(curve: Curve, millionths: Int) {
+  require 0 <= millionths <= 1_000_000
+
+  spec trillionths = depth(curve, millionths, 1_000_000 - millionths) / 1_000_000
+  claim (curve.at(F64(millionths) / 1e6).y - F64(trillionths) / 1e12).abs() <= 1e-10
+}
+
+// Rounding never lifts a curve that passes the test as high as its start.
+pub proof fn stays_below_its_start(curve: Curve, millionths: Int) {
+  require not curve.would_strand() and 0 < millionths <= 1_000_000
+  claim curve.at(F64(millionths) / 1e6).y >= 5e-10
+
+  depth_agrees_with_at(curve, millionths)
+  clears_by_a_margin(curve, millionths, 1_000_000 - millionths)
+  prove depth(curve, millionths, 1_000_000 - millionths) / 1_000_000 >= 1000
+}
+
+// At t, such a curve is at least t / 1000 below its start, since its control points are whole.
+proof fn clears_by_a_margin(curve: Curve, done: Int, left: Int) {
+  require not curve.would_strand() and done > 0 and left >= 0
+  claim depth(curve, done, left) * 1000 >= done * (done + left) * (done + left)
+
+  spec upper = curve.upper.y
+  spec lower = curve.lower.y
+  spec quadratic = 3 * upper * left * left + 3 * lower * left * done + 150 * done * done
+  if lower >= 0 {
+    prove quadratic >= 3 * left * left + 150 * done * done
+    prove quadratic * 1000 >= (done + left) * (done + left)
+  } else {
+    // Complete the square. What's left over is the discriminant, which is at least 1.
+    spec root = 100 * done + lower * left
+    prove 200 * upper - lower * lower >= 1
+    prove 200 * quadratic == 3 * root * root + 3 * (200 * upper - lower * lower) * left * left
+    prove 200 * quadratic >= 3 * root * root + 3 * left * left
+
+    // Those two squares can't both be small beside `done + left`, by Cauchy and Schwarz.
+    prove 100 * (done + left) <= root + 280 * left
+    prove 10000 * (done + left) * (done + left) <= (root + 280 * left) * (root + 280 * left)
+    prove (root + 280 * left) * (root + 280 * left) <= (1 + 280 * 280) * (root * root + left * left)
+    prove quadratic * 1000 >= (done + left) * (done + left)
+  }
+
+  prove depth(curve, done, left) == done * quadratic
+}

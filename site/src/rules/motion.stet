@@ -13,23 +13,58 @@ data Station { place: Point, speed: F64, seconds: F64 }
 
 pub type Motion { stations: List<Station> }
 
+// Each station after the start is on the curve, and there a bead is moving, at the speed that its
+// fall has given it.
+pub spec fn Motion.rides(self, shape: Curve) -> Bool {
+  @stations.size == pieces + 1
+    and every piece in 1..=pieces { is_passed(@stations[piece], shape, piece) }
+}
+
+spec fn is_passed(station: Station, shape: Curve, piece: Int) -> Bool {
+  require 1 <= piece <= pieces
+
+  identical(station.place, shape.at(F64(piece * piece) / 1e6))
+    and station.speed > 0.0
+    and (station.speed * station.speed / 2.0 - gravity * station.place.y).abs() <= 1e-6
+}
+
 // The curve is cut into short straight pieces. A bead's speed at each end comes from how far it has
 // fallen, and it speeds up evenly in between, so it crosses a piece at the mean of the two speeds.
 pub fn Motion.new(shape: Curve) -> Motion {
   require not shape.would_strand()
+  claim result.rides(shape)
 
   var last = Station { place: curve.start, speed: 0.0, seconds: 0.0 }
   var stations: List<Station> = [last]
   for piece in 1..=pieces {
-    // The pieces are shortest at the top, where the bead is slow and the shape matters most.
-    place = shape.at((F64(piece) / F64(pieces)).powi(2))
-    speed = (2.0 * gravity * place.y).sqrt()
+    invariant stations.size == piece
+      and every earlier in 1..piece { is_passed(stations[earlier], shape, earlier) }
+
+    place = end_of_piece(shape, piece)
+    speed = speed_after_falling(place.y)
     seconds = last.seconds + last.place.distance_to(place) * 2.0 / (last.speed + speed)
     last = Station { place, speed, seconds }
     stations.push(last)
   }
 
   Motion { stations }
+}
+
+// The pieces are shortest at the top, where the bead is slow and the shape matters most.
+fn end_of_piece(shape: Curve, piece: Int) -> Point {
+  proved require not shape.would_strand() and 1 <= piece <= pieces
+  claim identical(result, shape.at(F64(piece * piece) / 1e6))
+  claim 5e-10 <= result.y <= 1e5
+
+  proof curve.stays_below_its_start(shape, piece * piece)
+  shape.at(F64(piece * piece) / F64(pieces * pieces))
+}
+
+fn speed_after_falling(drop: F64) -> F64 {
+  proved require 5e-10 <= drop <= 1e5
+  claim result > 0.0 and (result * result / 2.0 - gravity * drop).abs() <= 1e-6
+
+  (2.0 * gravity * drop).sqrt()
 }
 
 pub fn Motion.total_seconds(self) -> F64 { @stations[pieces].seconds }

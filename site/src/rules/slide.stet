@@ -10,6 +10,9 @@ pub type RideMs = Int where 1 <= it <= longest_ride_ms
 
 pub type Slide { pub readonly shape: Curve, pub readonly ride_ms: RideMs, motion: Frozen<Motion> }
   claim not @shape.would_strand()
+  // The ride that's drawn is along this shape, and takes this time.
+  claim @motion.rides(@shape)
+  claim (@motion.total_seconds() * 1000.0).round().to_int() == some(@ride_ms)
 
 // The only way to make a slide. It's none if the shape would strand a bead.
 pub fn Slide.along(shape: Curve) -> Slide? {
