@@ -18,10 +18,19 @@ pub type Slide { pub readonly shape: Curve, pub readonly ride_ms: RideMs, motion
 pub fn Slide.along(shape: Curve) -> Slide? {
   claim if result is some(slide) { slide.shape == shape }
 
+  // The limit is written out as README.md gives it, so that a slip in the constant is noticed.
+  claim (result is none) == (shape.would_strand() or not lasts_up_to(shape, 15_000))
+
   if shape.would_strand() { return none }
   motion = Motion(shape)
   ms = try (motion.total_seconds() * 1000.0).round().to_int()
   Slide { shape, ride_ms: try RideMs.of(ms), motion: Frozen.of(motion) }
+}
+
+spec fn lasts_up_to(shape: Curve, limit_ms: Int) -> Bool {
+  require not shape.would_strand()
+
+  (Motion(shape).total_seconds() * 1000.0).round().to_int() is some(ms) and 1 <= ms <= limit_ms
 }
 
 pub fn Slide.place_after(self, ms: Int) -> Point { @motion.place_after(F64(ms) / 1000.0) }

@@ -32,8 +32,13 @@ test "a bead gets down every slide when and where Newton's law says" (shape: Cur
 }
 
 fn expect_newtonian(shape: Curve) {
-  slide = Slide.along(shape) else return
+  if shape.would_strand() { return }
   path = simulated_path(shape)
+  slide = Slide.along(shape) else {
+    expect path.size > 15_000 - 15_000 / 200
+    return
+  }
+
   expect (path.size - slide.ride_ms).abs() <= slide.ride_ms / 200
   for ms in 0..path.size by 250 { expect slide.place_after(ms).distance_to(path[ms]) < 4.0 }
 }
@@ -42,6 +47,12 @@ test "there's no slide that goes uphill, has too high a hump, or is all but leve
   expect Slide.along(Curve(110, -5, 220, 100)) is none
   expect Slide.along(Curve(110, 50, 220, -120)) is none
   expect Slide.along(Curve(390, 1, 390, 1)) is none
+}
+
+// Integrating ds / √(2gy) gives 15.0000 s for the first of these, and 15.0011 s for the second.
+test "a ride may last 15 seconds, and not a millisecond more" {
+  expect Slide.along(Curve(155, 1, 295, 15))?.ride_ms == 15_000
+  expect Slide.along(Curve(160, 1, 295, 17)) is none
 }
 
 test "a slide may dip below its end, and may have a hump" {
