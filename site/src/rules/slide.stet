@@ -41,7 +41,9 @@ pub fn Slide.bent_toward(self, handle: Handle, target: Point) -> Slide {
 
   from = @shape.at(handle.along)
   var best = self, allowed = 0.0, refused = 1.0
-  for _ in 0..10 {
+
+  // This many halvings narrow a pull across the whole board to less than a control point's step.
+  for _ in 0..13 {
     share = (allowed + refused) / 2.0
     if Slide.along(@shape.pulled(handle, from.toward(target, share))) is some(slide) {
       best = slide

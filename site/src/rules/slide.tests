@@ -65,6 +65,13 @@ test "a handle that's pulled too far stops at the last shape that works" {
   expect bent.shape == Curve(110, 50, 220, -99)
 }
 
+test "a handle stops at that shape however far it's pulled, even across a phone's whole board" {
+  for y in -1400..=-60 by 20 {
+    expect straight().bent_toward(:lower, Point(220.0, F64(y))).shape == Curve(110, 50, 220, -99)
+    expect straight().bent_toward(:upper, Point(110.0, F64(y))).shape == Curve(110, 1, 220, 100)
+  }
+}
+
 // A bead all but stops on top of these, so their times are the hardest to get right.
 test "the highest humps that are allowed follow Newton's law too" {
   set_time_limit(120s)
