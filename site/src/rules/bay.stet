@@ -70,6 +70,7 @@ pub fn Bay.bend(edit self, lane: Lane, take bent: Slide) -> Bool {
 pub fn Bay.preview(self, lane: Lane, now: Int) -> Preview {
   claim result.lands_at == now + hop_ms + @slide(lane).ride_ms
   claim 0 <= result.ahead <= @riders.size and result.ahead + result.overtakes == @riders.size
+  claim result.overtakes == @riders.count(rider => rider.lands_at > result.lands_at)
 
   // In a dead heat, the bead that was flicked first wins.
   claim every i in 0..@riders.size {
@@ -78,6 +79,8 @@ pub fn Bay.preview(self, lane: Lane, now: Int) -> Preview {
 
   lands_at = now + @trip_ms(lane)
   ahead = @riders.find_where(rider => rider.lands_at > lands_at) else @riders.size
+  prove @riders[..ahead].count(rider => rider.lands_at > lands_at) == 0
+  prove @riders[ahead..].count(rider => rider.lands_at > lands_at) == @riders.size - ahead
   Preview { lands_at, ahead, overtakes: @riders.size - ahead }
 }
 

@@ -26,6 +26,25 @@ pub fn wanted_place(game: Game) -> Int? {
 }
 
 pub fn outlook_for(game: Game, slide: SlideId) -> Outlook? {
+  spec track = game.bay(slide.family)
+  claim (result is none) == (game.next_bead() is none)
+
+  // It's the landing that a flick would get now, behind every bead that arrives no later.
+  claim if result is some(seen) {
+    seen.slide == slide
+      and game.next_bead() == seen.bead
+      and seen.trip_ms == 400 + game.slide(slide).ride_ms
+      and game.now + seen.trip_ms == track.preview(slide.lane, game.now).lands_at
+      and seen.overtakes == track.riders.count(rider => rider.lands_at > game.now + seen.trip_ms)
+      and seen.place == track.necklace.threaded.size + track.riders.size - seen.overtakes
+  }
+
+  // A bead is never called right for a place where it would be a mistake.
+  claim if result is some(seen) {
+    (seen.fit == Fit.right)
+      == (seen.bead.family == slide.family and track.necklace.pattern.get(seen.place) == seen.bead)
+  }
+
   bead = try game.next_bead()
   bay = game.bay(slide.family)
   Preview { lands_at, ahead, overtakes } = bay.preview(slide.lane, game.now)
