@@ -69,9 +69,14 @@ pub type Game {
   // Only finished necklaces hang, and each stays on its hook as it was hung.
   claim every hung in @rail { hung.is_finished() }
   claim every method { begins_with(@rail, old @rail) }
+  // Each bay makes its own family's necklaces.
   claim every family: Family { @bays[Int(family)].necklace.family == family }
+  // The ninth necklace shuts the hopper, and the first flick settles its pace.
   claim every method {
-    if old @has_begun() { @hopper.pace == old @hopper.pace }
+    if old @rail.size >= 9 { @hopper.taken == old @hopper.taken }
+  }
+  claim every method {
+    if old @hopper.taken > 0 { @hopper.pace == old @hopper.pace }
   }
   // Only `bend` changes a slide, so nothing gets around its refusal of an occupied one.
   claim every method except [bend] {
@@ -108,9 +113,16 @@ pub fn Game.has_begun(self) -> Bool { @hopper.taken > 0 }
 pub fn Game.is_shut(self) -> Bool { @rail.size >= hooks }
 
 // Beads that are on their way when the hopper shuts still get to land.
-pub fn Game.is_over(self) -> Bool { @is_shut() and @bays.all(bay => bay.riders.is_empty()) }
+pub fn Game.is_over(self) -> Bool {
+  claim result == (@rail.size >= 9 and every bay in @bays { bay.riders.is_empty() })
+
+  @is_shut() and @bays.all(bay => bay.riders.is_empty())
+}
 
 pub fn Game.next_bead(self) -> Bead? {
+  claim (result is none) == (@rail.size >= 9 or @hopper.in_tray == 0)
+  claim if result is some(bead) { bead == @hopper.line[0] }
+
   if @is_shut() { none } else { @hopper.front() }
 }
 
@@ -193,6 +205,9 @@ pub fn Game.advance(edit self, ms: Int) -> List<Event> {
     are_on_schedule(old @bay(family).riders, @bay(family), @rail, @now)
   }
 
+  // Unless a spill joins them, the beads keep exactly their order, even in a dead heat.
+  claim if spills(result) == 0 { @has_same_processions(old self) }
+
   // The hopper keeps time with the clock until it shuts, and only a full tray spills.
   claim @is_shut() or @hopper.running_ms() == old @hopper.running_ms() + max(ms, 0)
   claim @hopper.taken == old @hopper.taken or @hopper.in_tray == tray_size
@@ -205,12 +220,12 @@ pub fn Game.advance(edit self, ms: Int) -> List<Event> {
       are_on_schedule(old @bay(family).riders, @bay(family), @rail, @now)
     }
 
+    invariant if spills(events) == 0 { @has_same_processions(old self) }
     invariant @is_shut() or @hopper.running_ms() == old @hopper.running_ms() + elapsed
     invariant @hopper.taken == old @hopper.taken or @hopper.in_tray == tray_size
     invariant @hopper.taken == old @hopper.taken + spills(events)
 
-    @tick_bays(edit events)
-    if not @is_shut() and @hopper.tick() { @drop_bead(edit events) }
+    @tick(edit events)
   }
 
   events
@@ -218,8 +233,35 @@ pub fn Game.advance(edit self, ms: Int) -> List<Event> {
 
 spec fn spills(events: [Event]) -> Int { events.count(event => event is :spilled(_)) }
 
+spec fn Game.has_same_processions(self, other: Game) -> Bool {
+  every family: Family {
+    procession(@bay(family), @rail) == procession(other.bay(family), other.rail)
+  }
+}
+
+// One millisecond of `advance`.
+fn Game.tick(edit self, edit events: List<Event>) {
+  claim @now == old @now + 1
+  claim every family: Family {
+    are_on_schedule(old @bay(family).riders, @bay(family), @rail, @now)
+  }
+
+  claim @is_shut() or @hopper.running_ms() == old @hopper.running_ms() + 1
+  claim @hopper.taken - old @hopper.taken == spills(events) - spills(old events)
+  claim @hopper.taken >= old @hopper.taken and @hopper.in_tray >= old @hopper.in_tray
+  claim if @hopper.taken == old @hopper.taken {
+    @has_same_processions(old self)
+  } else {
+    old @hopper.in_tray == tray_size
+  }
+
+  @tick_bays(edit events)
+  if not @is_shut() and @hopper.tick() { @drop_bead(edit events) }
+}
+
 fn Game.tick_bays(edit self, edit events: List<Event>) {
   claim @now == old @now + 1 and identical(@hopper, old @hopper)
+  claim @has_same_processions(old self)
   claim every family: Family {
     are_on_schedule(old @bay(family).riders, @bay(family), @rail, @now)
   }
@@ -244,21 +286,24 @@ fn land_due(
   proved require every rider in bay.riders { rider.lands_at >= now }
   proved require came_in_order(landed(bay, rail), now)
   proved require every hung in rail { hung.is_finished() }
+
+  // Just the beads that are due move from the slides to the end of the thread.
   claim every rider in bay.riders { rider.lands_at > now }
+  claim are_on_schedule(old bay.riders, bay, rail, now)
   claim procession(bay, rail) == old procession(bay, rail)
   claim came_in_order(landed(bay, rail), now)
   claim begins_with(landed(bay, rail), old landed(bay, rail))
-  claim begins_with(patterns(bay, rail), old patterns(bay, rail))
-  claim every hung in rail[old rail.size..] { hung.family == family }
-  claim are_on_schedule(old bay.riders, bay, rail, now)
-  claim spills(events) == spills(old events)
+
+  // The rail gains only this bay's finished necklaces, and nothing else changes.
   claim begins_with(rail, old rail) and every hung in rail { hung.is_finished() }
+  claim every hung in rail[old rail.size..] { hung.family == family }
+  claim begins_with(patterns(bay, rail), old patterns(bay, rail))
   claim every other: Family {
     other == family or hanging(rail, other) == hanging(old rail, other)
   }
 
   claim every lane: Lane { identical(bay.slide(lane), (old bay).slide(lane)) }
-  claim bay.necklace.family == family
+  claim bay.necklace.family == family and spills(events) == spills(old events)
 
   while bay.land(now, edit rng) is some(strung) {
     invariant every rider in bay.riders { rider.lands_at >= now }
@@ -278,6 +323,10 @@ fn Game.drop_bead(edit self, edit events: List<Event>) {
 
   claim @hopper.taken - old @hopper.taken == spills(events) - spills(old events)
   claim @hopper.taken == old @hopper.taken or old @hopper.in_tray == tray_size
+  claim spills(events) > spills(old events)
+    or (spills(events) == spills(old events) and identical(@bays, old @bays))
+  claim @hopper.in_tray >= old @hopper.in_tray and @hopper.running_ms() == old @hopper.running_ms()
+  claim @now == old @now and identical(@rail, old @rail)
 
   @restock()
   if @hopper.is_jammed() and @next_bead() is some(bead) {
@@ -291,6 +340,8 @@ fn Game.drop_bead(edit self, edit events: List<Event>) {
 
 // Handfuls go to the bays at random, but not to the same bay twice running if that can be helped.
 fn Game.restock(edit self) {
+  claim identical(@bays, old @bays) and identical(@rail, old @rail) and @now == old @now
+
   while @hopper.line.size < low_stock {
     needy = Family.all.filter(family => not @undealt(family).is_empty())
     others = needy.filter(family => @hopper.line.last()?.family != family)
