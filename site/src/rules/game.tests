@@ -92,6 +92,73 @@ fn kept_promise(event: Event) -> Promise? {
   Promise { family: strung.family, bead: last.bead, at: last.landed_at }
 }
 
+// Flicks and bends at random until the game ends, and lists the beads as they leave the tray. Some
+// leave together and make a dead heat, and some spill.
+fn play_carelessly(edit game: Game, seed: Int) -> List<Promise> {
+  var rng = random.new(seed), sent = List<Promise>()
+  while not game.is_over() {
+    expect game.now < 300_000
+    _ = game.bend(
+      all_slides[rng.below(9)],
+      Slide.along(Curve(110, rng.between(5, 240), 220, 100)) else panic("it's downhill"),
+    )
+    while rng.chance(0.3) and game.next_bead() is some(bead) {
+      family = if rng.chance(0.8) { bead.family } else { Family.all[rng.below(3)] }
+      slide = SlideId { family, lane: Lane.all[rng.below(3)] }
+      sent.push(Promise { family, bead, at: game.now + 400 + game.slide(slide).ride_ms })
+      expect game.flick(slide)
+    }
+
+    for _ in 0..500 {
+      front = game.hopper.front()
+      for happened in game.advance(1) {
+        :spilled(bead) = happened else continue
+        expect front == bead
+        gold = game.slide(SlideId { family: bead.family, lane: :gold })
+        sent.push(Promise { family: bead.family, bead, at: game.now + 400 + gold.ride_ms })
+      }
+    }
+  }
+
+  sent
+}
+
+// The sort is stable, so a dead heat goes to the bead that left first.
+fn plain_arrivals(sent: [Promise]) -> List<Threaded> {
+  List
+    .filled_by(sent.size, i => Threaded {
+      bead: sent[i].bead,
+      landed_at: sent[i].at,
+      overtook: sent[..i].count(earlier => earlier.at > sent[i].at),
+    })
+    .sorted_by(arrival => arrival.landed_at)
+}
+
+test "a whole careless game ends with the necklaces and the score that a plain model gives" (
+  seed: u16,
+) {
+  set_time_limit(120s)
+  var game = Game(:frantic, seed), score = 0
+  sent = play_carelessly(edit game, seed)
+  for family in Family.all {
+    var arrivals = plain_arrivals(sent.filter(promise => promise.family == family))
+    for made in game.rail.filter(hung => hung.family == family) + [game.bay(family).necklace] {
+      length = min(made.pattern.size, arrivals.size)
+      expect made.threaded == arrivals[..length]
+      right = List.filled_by(length, i => i).filter(i => arrivals[i].bead == made.pattern[i])
+      score += right.sum(i => 10 + 5 * arrivals[i].overtook)
+      if right.size == made.pattern.size { score += 50 }
+      arrivals.remove_range(0, length)
+    }
+
+    expect arrivals.is_empty()
+  }
+
+  expect game.score() == score
+  hung_at = game.rail.map(hung => hung.threaded[hung.threaded.size - 1].landed_at)
+  expect hung_at == hung_at.sorted()
+}
+
 // Where each of a family's beads in the hopper belongs, when `sent` places are already seen to.
 fn places_in_line(game: Game, family: Family, sent: [Int]) -> List<Int> {
   var places = List<Int>()
