@@ -4,7 +4,7 @@ import ./reading { flick, place_of, point_in, tray }
 with test_tabs
 
 test "each number key flicks onto the slide that shows it" {
-  number = each(1, 5, 9)
+  number = each(1, 2, 5, 7, 9)
   tab = open_tab("/")
   tab.press("{number}")
   expect tab.attribute("Slide {number}'s upper handle", "aria-disabled") == "true"

@@ -1,5 +1,5 @@
 import test_tabs { BrowserTab, becomes_true, css, open_tab, wait }
-import ./reading { flick, flick_onto, lit_bay, tray }
+import ./reading { attribute, beads_in, flick, flick_onto, lit_bay, place_of, tray }
 
 with test_tabs
 
@@ -41,6 +41,29 @@ test "swapping every pair makes a flawless first necklace" {
   expect tab.texts(css("#score")) == ["{pairs * 25 + 50}"]
 }
 
+test "necklaces from different bays each keep their own hook and their own beads" {
+  set_time_limit(120s)
+  tab = open_tab("/")
+  tab.set_frame_rate(4)
+  tab.click("Frantic")
+  var sent = List<Text>()
+  for slide in [9, 3] {
+    for _ in 0..6 {
+      expect becomes_true(2s, () => tab.count(css(".dropped")) > 0)
+      sent.push(tray(tab)[0])
+      flick(tab, slide)
+    }
+  }
+
+  wait(4s)
+  for hook, bay in ["Meadow", "Ember"] {
+    expect beads_in(tab, "[data-hook='{hook}'] .hung", "data-place") == sent[hook * 6..hook * 6 + 6]
+    expect attribute(tab, "[data-hook='{hook}'] .hanging", "aria-label").starts_with(bay)
+  }
+
+  expect place_of(tab, "[data-hook='0']").x < place_of(tab, "[data-hook='1']").x
+}
+
 test "a full rail ends the game, and the score is kept for that pace alone" {
   set_time_limit(120s)
   tab = open_tab("/")
@@ -57,6 +80,15 @@ test "a full rail ends the game, and the score is kept for that pace alone" {
   expect tab.texts(css("#best")).is_empty()
   tab.click("Frantic")
   expect tab.texts(css("#best")) == ["Best {right * 10}"]
+}
+
+test "a better game raises the best score" {
+  set_time_limit(120s)
+  tab = open_tab("/")
+  tab.store(:local, "best-scores", `{"by_pace":{"frantic":5}}`)
+  idle_to_the_end(tab)
+  figures = tab.texts(css(".results dd"))
+  expect figures[2] == figures[0] and figures[2] != "5"
 }
 
 test "a worse game leaves the best score alone" {

@@ -75,6 +75,18 @@ test "a slide locks under the hand if a second finger flicks a bead onto it" {
   expect tab.count(css(".rider")) == 1 and gold_wire(tab) == straight
 }
 
+test "a second finger on the board doesn't take a handle from the first" {
+  tab = open_tab("/")
+  tab.finger_down(css(".board"), 158.0, 436.0)
+  tab.finger_down(css(".board"), 660.0, 421.0, finger: 2)
+  tab.finger_move(css(".board"), 640.0, 500.0, finger: 2)
+  tab.finger_up(finger: 2)
+  expect gold_wire(tab) == straight and tray(tab).size == 2
+
+  tab.finger_move(css(".board"), 118.0, 496.0)
+  expect gold_wire(tab) == "M 0 0 C 20 185 220 100 330 150"
+}
+
 test "the arrow keys move a handle, and opposite keys undo each other" {
   tab = open_tab("/")
   for key in ["down", "left"] { tab.press_in("Slide 2's lower handle", key) }

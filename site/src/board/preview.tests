@@ -1,5 +1,7 @@
 import test_tabs { BrowserTab, css, open_tab, wait }
-import ../reading { attribute, flick, numbers_in, place_of, point_in, tray }
+import ../reading {
+  attribute, flick, flick_onto, lit_bay, numbers_in, pattern, place_of, point_in, threaded, tray,
+}
 import ../rules/curve { Curve }
 import ../rules/game { SlideId, all_slides }
 
@@ -97,4 +99,29 @@ test "two beads in a race each ride the wire that they were flicked onto" {
       .filled_by(35, lag => ride.place_after(2000 - lag))
       .any(it => it.distance_to(place) < 0.01)
   }
+}
+
+test "tags count on from the beads already threaded, and show where beads then land" {
+  tab = open_tab("/")
+  bay = lit_bay(tab)
+  first = tray(tab)[0]
+  flick_onto(tab, bay, :copper)
+  wait(4s)
+  (slow, quick) = (tray(tab)[0], tray(tab)[1])
+  flick_onto(tab, bay, :silver)
+  point_in(tab, bay, 107.0, 148.0)
+  expect tab.has_text(css(".coach"), "in place 2, after 3.3 s.")
+  for (place, bead, time) in [(1, quick, "3.3 s"), (2, slow, "7.1 s")] {
+    tag = ".{bay.name} .arrival[data-place='{place}']"
+    expect attribute(tab, "{tag} .bead", "data-bead") == bead and tab.texts(css(tag)) == [time]
+    expect place_of(tab, tag) == place_of(tab, ".{bay.name} .slot[data-place='{place}']")
+
+    // The first bead took the wrong place, so neither of these is lit as a match.
+    expect pattern(tab, bay)[place] != bead and tab.count(css("{tag}.matching")) == 0
+  }
+
+  flick_onto(tab, bay, :copper)
+  tab.set_frame_rate(5)
+  wait(7500ms)
+  expect threaded(tab, bay) == [first, quick, slow]
 }
