@@ -1,4 +1,5 @@
 import ./curve { Curve }
+import ./outlook { outlook_for, wanted_place }
 
 test "a full tray spills its front bead down its own bay's gold slide" {
   var game = Game(:gentle, 1)
@@ -58,6 +59,22 @@ test "the game still ends if every bead is sent to one bay" {
   expect game.is_over()
 }
 
+test "handfuls don't go to the same bay twice running" (seed: u16) {
+  families = Game(:gentle, seed).hopper.line.map(bead => bead.family)
+  expect families.size == 10
+  for i in 1..10 { expect (families[i] == families[i - 1]) == (i % 2 == 1) }
+}
+
+test "a stray bead counts toward the bay that it went to, and its own bay is dealt another" {
+  var game = Game(:gentle, 1)
+  home = game.hopper.line[0].family
+  away = Family.all.first_where(family => family != home and game.dealt_count(family) < 6)
+    else panic("ten beads can't fill two necklaces")
+  expected = (game.dealt_count(home) - 1, game.dealt_count(away) + 1)
+  expect game.flick(SlideId { family: away, lane: :gold })
+  expect (game.dealt_count(home), game.dealt_count(away)) == expected
+}
+
 type Pause = Int where 0 <= it <= 3000
 data Move { slide: SlideId, new_shape: Curve?, pause: Pause }
 data Promise { family: Family, bead: Bead, at: Int }
@@ -112,6 +129,7 @@ fn play_carelessly(edit game: Game, seed: Int) -> List<Promise> {
     for _ in 0..500 {
       front = game.hopper.front()
       for happened in game.advance(1) {
+        if kept_promise(happened) is some(landing) { expect landing.at == game.now }
         :spilled(bead) = happened else continue
         expect front == bead
         gold = game.slide(SlideId { family: bead.family, lane: :gold })
@@ -206,16 +224,29 @@ test "at four flicks a second, a good player makes nine flawless necklaces at an
     }
   }
 
-  var sent_by_necklace = Map<(Family, Int), List<Int>>()
+  var sent_by_necklace = Map<(Family, Int), List<Int>>(), earliest = 0
   while not game.is_over() {
     _ = game.advance(250)
     family = game.next_bead()?.family else continue
     edit sent = sent_by_necklace.get_or_insert((family, game.bay(family).necklace.level), [])
     places = places_in_line(game, family, sent)
     lane = good_lane(game, family, places, sent) else continue
+
+    // The preview tells this player what they've worked out for themselves.
+    expect wanted_place(game) == places[0]
+    seen = outlook_for(game, SlideId { family, lane }) else panic("there's a bead")
+    if seen.fit is :early(passers) {
+      expect seen.place + passers == places[0]
+      earliest = max(earliest, passers)
+    } else {
+      expect seen.fit is :right
+    }
+
     expect game.flick(SlideId { family, lane })
     sent.push(places[0])
   }
 
+  // Later necklaces come in harder jumbles than a swapped pair.
+  expect earliest >= 2
   expect game.rail.size >= 9 and game.rail.all(hung => hung.is_flawless())
 }

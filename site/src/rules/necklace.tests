@@ -26,3 +26,10 @@ test "a pattern is of one family, with no two neighbors alike" (
   expect pattern.all(bead => bead.family == family)
   for i in 1..pattern.size { expect pattern[i] != pattern[i - 1] }
 }
+
+test "a bay's necklaces have six beads, then eight, and nine from then on" {
+  var rng = random.new(1)
+  for level, length in [6, 8, 9, 9] {
+    expect Necklace(:ocean, level, edit rng).pattern.size == length
+  }
+}
