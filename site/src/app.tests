@@ -39,6 +39,26 @@ test "a bead is drawn where gravity puts it" {
   expect 94.5 < place.x < 98.5 and place.y.is_near(place.x * 150.0 / 330.0, 0.02)
 }
 
+test "a bead hops from the tray to the top of its slide in 0.4 s" {
+  tab = open_tab("/")
+  flick(tab, 2)
+  expect place_of(tab, ".rider").x == 640.0 - 48.0
+  wait(400ms)
+
+  // The picture may be two frames behind, which is 34 of the hop's 400 ms.
+  expect 0.0 <= place_of(tab, ".rider").x <= (640.0 - 48.0) * 34.0 / 400.0
+}
+
+test "a stalled frame costs the player only a quarter of a second" {
+  tab = open_tab("/")
+  tab.set_frame_rate(1)
+  flick(tab, 1)
+
+  // Four frames take one second off a trip of 7.1.
+  wait(4s)
+  expect tab.texts(css(".arrival[data-place='0']")) == ["6.1 s"]
+}
+
 test "a full tray gives a warning, and then spills" {
   tab = open_tab("/")
   flick(tab, 3)

@@ -69,6 +69,9 @@ test "a full rail ends the game, and the score is kept for that pace alone" {
   tab = open_tab("/")
   idle_to_the_end(tab)
 
+  // The results wait for the beads that were still sliding when the hopper shut.
+  expect tab.count(css(".rider")) == 0
+
   // Every bead took a gold slide, so none overtook.
   right = tab.count(css(".board .hung, .threaded")) - tab.count(css(".board .mistake"))
   expect right > 0 and tab.count(css(".gallery .hanging")) == 9

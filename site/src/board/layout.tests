@@ -1,0 +1,12 @@
+test "a locked handle doesn't hide a free one that's under it" {
+  var game = Game(:gentle, 1)
+  silver = Grip { slide: all_slides[0], handle: :upper }
+  gold = Grip { slide: all_slides[1], handle: :upper }
+  beside_gold = gold.place(game).plus(Point(5.0, 0.0))
+  expect game.bend(silver.slide, game.slide(silver.slide).bent_toward(:upper, beside_gold))
+
+  pointer = wide.bay(:ember).plus(gold.place(game))
+  expect wide.grip_at(game, pointer) == gold
+  expect game.flick(gold.slide)
+  expect wide.grip_at(game, pointer) == silver
+}
