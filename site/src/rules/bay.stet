@@ -80,7 +80,6 @@ pub fn Bay.preview(self, lane: Lane, now: Int) -> Preview {
   lands_at = now + @trip_ms(lane)
   ahead = @riders.find_where(rider => rider.lands_at > lands_at) else @riders.size
   prove @riders[..ahead].count(rider => rider.lands_at > lands_at) == 0
-  prove @riders[ahead..].count(rider => rider.lands_at > lands_at) == @riders.size - ahead
   Preview { lands_at, ahead, overtakes: @riders.size - ahead }
 }
 

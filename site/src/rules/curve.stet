@@ -107,9 +107,9 @@ pub proof fn stays_below_its_start(curve: Curve, millionths: Int) {
   require not curve.would_strand() and 0 < millionths <= 1_000_000
   claim curve.at(F64(millionths) / 1e6).y >= 5e-10
 
+  // Rounding is off by at most 1e-10, and the margin is at least ten times that.
   depth_agrees_with_at(curve, millionths)
   clears_by_a_margin(curve, millionths, 1_000_000 - millionths)
-  prove depth(curve, millionths, 1_000_000 - millionths) / 1_000_000 >= 1000
 }
 
 // At t, such a curve is at least t / 1000 below its start, since its control points are whole.

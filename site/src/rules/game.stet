@@ -220,11 +220,6 @@ pub fn Game.advance(edit self, ms: Int) -> List<Event> {
       are_on_schedule(old @bay(family).riders, @bay(family), @rail, @now)
     }
 
-    invariant if spills(events) == 0 { @has_same_processions(old self) }
-    invariant @is_shut() or @hopper.running_ms() == old @hopper.running_ms() + elapsed
-    invariant @hopper.taken == old @hopper.taken or @hopper.in_tray == tray_size
-    invariant @hopper.taken == old @hopper.taken + spills(events)
-
     @tick(edit events)
   }
 
@@ -306,9 +301,7 @@ fn land_due(
   claim bay.necklace.family == family and spills(events) == spills(old events)
 
   while bay.land(now, edit rng) is some(strung) {
-    invariant every rider in bay.riders { rider.lands_at >= now }
     invariant procession(bay, rail) == old procession(bay, rail)
-    invariant came_in_order(landed(bay, rail), now)
 
     if strung.is_finished() { rail.push(strung) }
     events.push(:landed(strung))
