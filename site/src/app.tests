@@ -42,11 +42,14 @@ test "a bead is drawn where gravity puts it" {
 test "a bead hops from the tray to the top of its slide in 0.4 s" {
   tab = open_tab("/")
   flick(tab, 2)
-  expect place_of(tab, ".rider").x == 640.0 - 48.0
-  wait(400ms)
+  tray_x = 640.0 - place_of(tab, ".bay.ember").x
+  expect place_of(tab, ".rider").x == tray_x
+  for ms_left in [200.0, 0.0] {
+    wait(200ms)
 
-  // The picture may be two frames behind, which is 34 of the hop's 400 ms.
-  expect 0.0 <= place_of(tab, ".rider").x <= (640.0 - 48.0) * 34.0 / 400.0
+    // The picture may be two frames behind.
+    expect ms_left <= place_of(tab, ".rider").x / tray_x * 400.0 <= ms_left + 34.0
+  }
 }
 
 test "a stalled frame costs the player only a quarter of a second" {
