@@ -37,36 +37,65 @@ your best score at each of the three paces, but not a game in progress.
 
 ## The rules, and how they're checked
 
-**Travel time comes from gravity and the slide's curve.** This is only tested: against the formula
-for an inclined plane, against the cycloid that no slide may beat, and to within 0.5% against a
-separate simulation of Newton's law, on generated curves and on the highest humps that are allowed.
+The proofs are about site/src/rules, and about calls that return, so they don't rule out a panic or
+a hang. That the page passes the rules the right slide and the right time, and draws what they say,
+is only tested.
 
-**The preview agrees with the ride.** It's proved that a flicked bead gets the landing time and the
-place in line that the rules' preview gave, and that no bead is left on a slide past its time. That
-the page's words, tags and drawings show those same times and places is only tested.
+**Travel time comes from gravity and the slide's curve.** It's proved that a slide's ride is worked
+out from 1,000 points on its own curve, and that a bead's speed at each is the speed that its fall
+gives it. Adding those up to a time, and placing a bead between them, are only tested: against the
+formula for an inclined plane, against the cycloid that no slide may beat, and to within 0.5% against
+a separate simulation of Newton's law, on generated curves and on the highest humps that are allowed.
 
-**Beads are threaded in the order they arrive.** It's proved that each landing takes the bay's
-earliest bead, and adds it to the end of the necklace without disturbing the rest. That the game
-lands no bead ahead of its time, and hangs a finished necklace with its mistakes, is only tested.
+**The preview agrees with the ride.** It's proved that a flick takes the tray's front bead, puts it
+on the chosen slide with the landing time and the place in line that the preview gave, and leaves
+the other beads and bays alone. It's proved that the bead stays there until that very millisecond,
+and is then threaded in that bay, however the time is cut into frames. It's proved that the preview
+calls a bead right exactly when the necklace on show wants it in that place. Whether a wrong one is
+called early, late or spare is only tested. So are the page's words, tags and strobes, which are
+read back for all nine slides against the wires that are drawn.
+
+**Beads are threaded in the order they arrive.** It's proved that each bay's beads are in order of
+landing time, from one necklace to the next. It's proved that a flicked bead lines up behind any
+that it ties with, and that each landing takes the first in line.
+
+**No bead is lost or doubled.** It's proved that beads leave the hopper only from the front, and that
+a bay's slides, its thread and its necklaces on the rail hold exactly the beads that were sent to it.
+It's proved that only a full tray spills. That a full tray does spill, and onto the bead's own gold
+slide, is only tested.
+
+**Finished necklaces hang with their mistakes.** It's proved that a necklace hangs as soon as it's
+finished and no sooner, with the pattern and the beads that it had on the thread, and that it never
+changes or leaves its hook. It's proved that no bead leaves the hopper once nine hang, and that the
+game is over just when the slides are empty too. That a game gets that far is only tested.
 
 **An occupied slide can't be bent.** It's proved that a bend is refused exactly when a bead is on
-that slide, and that it leaves the bay's other slides and its beads alone.
+that slide, that otherwise the named slide gets the new shape and no other slide, bead or necklace
+changes, and that no other move in a game changes a slide.
 
 **No slide can strand a bead.** It's proved, in exact arithmetic, that every slide's curve stays
-below its start, so a bead always has some speed. That the floating-point curve which is drawn and
-ridden does the same is only tested.
+below its start. It's proved that the floating-point curve which is ridden has the same depth, to
+within 1e-10, at every millionth of the way, and that a bead is moving at all 1,000 points of its
+ride. It's proved that a shape is refused only if it doesn't set off downhill, climbs back to the
+height of its start, or is timed at anything but 1 ms to 15 s, and always in those cases. That the
+drawn wire is the same curve, and where a handle stops when it's pulled too far, are only tested.
 
 **The hopper gradually speeds up.** It's proved of the formula for a beat's length that it never
-grows, never shrinks by over 2% at once, and has halved after 60 beats. That the hopper keeps to the
-formula is only tested.
+grows, never shrinks by over 2% at once, and has halved after 60 beats. It's proved that the hopper's
+beats keep to that formula on the game's clock until it shuts, and that its pace can't be changed
+after the first flick. That a bead drops on each beat is only tested, through a whole game at each
+pace.
 
-Also only tested are the jumbling, the score, the gestures and the dialogs, and that a scripted
-player can make nine flawless necklaces at every pace. No test listens to the sounds.
+Also only tested are the jumbling, the deal, the score, the gestures and the dialogs, and that a
+scripted player can make nine flawless necklaces at every pace. Whole games of careless play are
+compared with a plain model. No test listens to the sounds. Hiding the tab is tested to pause the
+game, but the window's losing focus isn't.
 
 ## The code
 
-site/src/rules has the rules, with no vars or views. site/src/board draws them. session.stet holds
-the game and its clock, and hand.stet the pointer's gestures.
+site/src/rules has the rules, with no vars or views. Most of the claims are in its game.stet, and
+ledger.stet defines their terms. site/src/board draws the game. session.stet holds the game and its
+clock, and hand.stet the pointer's gestures.
 
 The page uses Stet's look, dialogs, tooltips, shortcuts and icons. It leaves out toasts, because its
 messages change with every bead and belong beside the tray, and the shortcuts' help sheet, which
