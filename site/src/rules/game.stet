@@ -66,8 +66,11 @@ pub type Game {
       begins_with(patterns(@bay(family), @rail), old patterns(@bay(family), @rail))
     }
   }
-  // Only finished necklaces hang, and each stays on its hook as it was hung.
-  claim every hung in @rail { hung.is_finished() }
+  // Just the finished necklaces hang, and each stays on its hook as it was hung.
+  claim every hung in @rail {
+    hung.is_finished() and hung.threaded.size == hung.pattern.size
+  }
+  claim every bay in @bays { bay.necklace.threaded.size < bay.necklace.pattern.size }
   claim every method { begins_with(@rail, old @rail) }
   // Each bay makes its own family's necklaces.
   claim every family: Family { @bays[Int(family)].necklace.family == family }
