@@ -11,6 +11,19 @@ test "a full tray spills its front bead down its own bay's gold slide" {
   expect game.hopper.in_tray == 3
 }
 
+test "a full tray under an empty tube gives a beat's warning before it spills" {
+  var game = Game(:gentle, 0)
+  while game.hopper.line.size > 3 { _ = game.advance(game.hopper.beat_length()) }
+  expect game.hopper.in_tray == 3 and not game.hopper.is_jammed()
+
+  // A necklace is finished during this beat, so the tube fills again.
+  taken = game.hopper.taken
+  expect not game.advance(game.hopper.beat_length()).has(Event.dropped)
+  expect game.hopper.taken == taken and game.hopper.is_jammed()
+  _ = game.advance(game.hopper.beat_length())
+  expect game.hopper.taken == taken + 1
+}
+
 test "through a whole game, a bead drops on each beat and at no other time" {
   (pace, first_beat_ms) = each((Pace.gentle, 3600), (Pace.brisk, 2400), (Pace.frantic, 1500))
   var game = Game(pace, 2), beats = 0
