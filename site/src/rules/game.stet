@@ -216,12 +216,23 @@ pub fn Game.advance(edit self, ms: Int) -> List<Event> {
   claim @hopper.taken == old @hopper.taken or @hopper.in_tray == tray_size
   claim @hopper.taken == old @hopper.taken + spills(result)
 
+  // A spill has a whole beat's warning. If the tray doesn't show as jammed, the next beat is safe.
+  claim old @hopper.is_jammed() or spills(result) == 0 or @hopper.beats >= old @hopper.beats + 2
+
   var events = List<Event>()
   for elapsed in 0..ms {
     invariant @now == old @now + elapsed
     invariant every family: Family {
       are_on_schedule(old @bay(family).riders, @bay(family), @rail, @now)
     }
+
+    invariant @hopper.beats >= old @hopper.beats
+    invariant old @hopper.is_jammed()
+      or not @hopper.is_jammed()
+      or @hopper.beats > old @hopper.beats
+    invariant old @hopper.is_jammed()
+      or spills(events) == 0
+      or @hopper.beats >= old @hopper.beats + 2
 
     @tick(edit events)
   }
@@ -250,8 +261,14 @@ fn Game.tick(edit self, edit events: List<Event>) {
   claim if @hopper.taken == old @hopper.taken {
     @has_same_processions(old self)
   } else {
-    old @hopper.in_tray == tray_size
+    old @hopper.is_jammed()
   }
+
+  // Only a beat can jam the tray or spill a bead.
+  claim @hopper.beats > old @hopper.beats
+    or (@hopper.beats == old @hopper.beats
+      and @hopper.taken == old @hopper.taken
+      and @hopper.is_jammed() == old @hopper.is_jammed())
 
   @tick_bays(edit events)
   if not @is_shut() and @hopper.tick() { @drop_bead(edit events) }
@@ -318,11 +335,11 @@ fn Game.drop_bead(edit self, edit events: List<Event>) {
   }
 
   claim @hopper.taken - old @hopper.taken == spills(events) - spills(old events)
-  claim @hopper.taken == old @hopper.taken or old @hopper.in_tray == tray_size
+  claim @hopper.taken == old @hopper.taken or old @hopper.is_jammed()
   claim spills(events) > spills(old events)
     or (spills(events) == spills(old events) and identical(@bays, old @bays))
   claim @hopper.in_tray >= old @hopper.in_tray and @hopper.running_ms() == old @hopper.running_ms()
-  claim @now == old @now and identical(@rail, old @rail)
+  claim @now == old @now and identical(@rail, old @rail) and @hopper.beats == old @hopper.beats
 
   @restock()
   if @hopper.is_jammed() and @next_bead() is some(bead) {

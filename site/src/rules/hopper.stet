@@ -33,7 +33,7 @@ pub type Hopper {
   pub readonly line: List<Bead> = [],
   pub readonly in_tray: Int = 0,
   pub readonly taken: Size = 0,
-  beats: Size = 0,
+  pub readonly beats: Size = 0,
   ms_into_beat: Int = 0,
 }
   claim 0 <= @in_tray <= tray_size and @in_tray <= @line.size
