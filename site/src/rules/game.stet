@@ -328,7 +328,7 @@ fn land_due(
   }
 }
 
-// If the tray is full, its front bead is pushed out onto its own bay's gold slide.
+// If the tray is jammed, its front bead is pushed out onto its own bay's gold slide.
 fn Game.drop_bead(edit self, edit events: List<Event>) {
   claim every family: Family {
     every rider in old @bay(family).riders { @bay(family).riders.has(rider) }
@@ -341,14 +341,17 @@ fn Game.drop_bead(edit self, edit events: List<Event>) {
   claim @hopper.in_tray >= old @hopper.in_tray and @hopper.running_ms() == old @hopper.running_ms()
   claim @now == old @now and identical(@rail, old @rail) and @hopper.beats == old @hopper.beats
 
+  // A jam that the restocking causes hasn't been seen yet, so it doesn't spill until the next beat.
+  was_jammed = @hopper.is_jammed()
   @restock()
-  if @hopper.is_jammed() and @next_bead() is some(bead) {
+  if was_jammed and @next_bead() is some(bead) {
     _ = @flick(SlideId { family: bead.family, lane: :gold })
     events.push(:spilled(bead))
   }
 
-  if @hopper.line.size > @hopper.in_tray { events.push(:dropped) }
+  in_tray = @hopper.in_tray
   @hopper.drop_bead()
+  if @hopper.in_tray > in_tray { events.push(:dropped) }
 }
 
 // Handfuls go to the bays at random, but not to the same bay twice running if that can be helped.
