@@ -18,3 +18,18 @@ test "the advice asks for an overtake only when there's a bead to pass" {
   _ = game.advance(3600)
   expect on_next_bead(game).detail == "It has come early, so buy it time on a slow slide."
 }
+
+test "the advice promises no bead while the hopper has none to deal" {
+  var game = Game(:frantic, 0)
+  while game.hopper.taken < 18 {
+    _ = game.advance(game.hopper.beat_length())
+    while game.next_bead() is some(bead) {
+      expect game.flick(SlideId { family: bead.family, lane: :silver })
+    }
+  }
+
+  // All three necklaces have had their beads, and none is finished.
+  expect game.hopper.line.is_empty() and game.rail.is_empty()
+  expect on_next_bead(game).detail == "These necklaces have had all their beads."
+  expect not game.advance(game.hopper.beat_length()).any(event => event is :dropped)
+}
