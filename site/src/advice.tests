@@ -1,3 +1,6 @@
+import random
+import ./rules/bead { Family }
+
 test "a preview never names a place that the necklace hasn't got" {
   var game = Game(:frantic, 1), sent = 0
   slide = SlideId { family: :ember, lane: :silver }
@@ -32,4 +35,30 @@ test "the advice promises no bead while the hopper has none to deal" {
   expect game.hopper.line.is_empty() and game.rail.is_empty()
   expect on_next_bead(game).detail == "These necklaces have had all their beads."
   expect not game.advance(game.hopper.beat_length()).any(event => event is :dropped)
+}
+
+// Whether every place on the three necklaces has a bead, or one that's sliding to it.
+fn is_all_sent(game: Game) -> Bool {
+  Family.all.all(family => {
+    bay = game.bay(family)
+    bay.necklace.threaded.size + bay.riders.size >= bay.necklace.pattern.size
+  })
+}
+
+test "an empty tray gets a bead on the beat that's promised, unless no necklace needs one" (
+  seed: u16,
+) {
+  set_time_limit(120s)
+  var game = Game(:frantic, seed), rng = random.new(seed)
+  while not game.is_shut() {
+    while game.next_bead() is some(bead) {
+      family = if rng.chance(0.95) { bead.family } else { Family.all[rng.below(3)] }
+      expect game.flick(SlideId { family, lane: if rng.chance(0.7) { :silver } else { :copper } })
+    }
+
+    is_promised = on_next_bead(game).detail == "Another bead drops when the dial is full."
+    expect is_promised == (not game.hopper.line.is_empty() or not is_all_sent(game))
+    _ = game.advance(game.hopper.beat_length())
+    if is_promised { expect game.is_shut() or game.hopper.in_tray == 1 }
+  }
 }
