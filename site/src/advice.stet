@@ -17,7 +17,11 @@ pub fn on_next_bead(game: Game) -> Advice {
 
   bead = game.next_bead() else return Advice {
     headline: "The tray is empty.",
-    detail: "Another bead drops when the dial is full.",
+    detail: if game.has_run_out() {
+      "These necklaces have had all their beads."
+    } else {
+      "Another bead drops when the dial is full."
+    },
   }
 
   place = wanted_place(game) else return Advice {

@@ -129,6 +129,11 @@ pub fn Game.next_bead(self) -> Bead? {
   if @is_shut() { none } else { @hopper.front() }
 }
 
+// The hopper deals only for the necklaces on show, so it can run out until one of them is finished.
+pub fn Game.has_run_out(self) -> Bool {
+  @hopper.line.is_empty() and Family.all.all(family => @undealt(family).is_empty())
+}
+
 pub fn Game.score(self) -> Int {
   @rail.sum(hung => hung.points()) + @bays.sum(bay => bay.necklace.points())
 }
