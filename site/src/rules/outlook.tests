@@ -36,3 +36,12 @@ test "a bead is astray in the other two bays, and there's no outlook without a b
   expect game.flick(all_slides[0]) and game.flick(all_slides[0])
   expect outlook_for(game, all_slides[0]) is none
 }
+
+test "a bead isn't spare just because the one before it went to the wrong bay" (seed: u16) {
+  var game = Game(:gentle, seed)
+  away = all_slides.first_where(slide => slide.family != game.hopper.line[0].family)
+  expect game.flick(away else panic("there are other bays"))
+
+  // Its necklace is empty, and wants it first.
+  expect wanted_place(game) == 0
+}
