@@ -2,6 +2,7 @@
 import ./bay { Preview }
 import ./bead { Bead }
 import ./game { Game, SlideId }
+import ./necklace { Necklace }
 
 // A bead that's `early` comes right if that many others overtake it. One that's `spare` has lost
 // its place to a mistake, and one that's `astray` is in another family's bay.
@@ -13,6 +14,17 @@ pub data Outlook { slide: SlideId, bead: Bead, trip_ms: Int, place: Int, overtak
 // The place in its own necklace that the next bead was dealt for. Beads of the same kind that are
 // behind it in the hopper account for the later places that want that kind.
 pub fn wanted_place(game: Game) -> Int? {
+  // A place that's named is empty and wants this bead, and a bead isn't spare if the place behind
+  // all those that are sliding wants it.
+  claim if game.next_bead() is some(bead) {
+    track = game.bay(bead.family)
+    Necklace { pattern, threaded, .. } = track.necklace
+    match result {
+      some(place) => place >= threaded.size and pattern.get(place) == bead
+      none => pattern.get(threaded.size + track.riders.size) != bead
+    }
+  }
+
   bead = try game.next_bead()
   strung = game.bay(bead.family).necklace
   var followers = game.hopper.line[1..].count(other => other == bead)
