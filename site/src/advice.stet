@@ -8,7 +8,7 @@ import ./rules/outlook { Fit, Outlook, outlook_for, wanted_place }
 pub type Mood = calm | good | hopeful | bad
 pub data Advice { headline: Text, detail: Text, mood: Mood = :calm }
 
-const spare_detail = "A mistake took its place. Send it anyway, to keep the rest in step."
+const spare_detail = "A mistake left it no place. Send it anyway, to keep the rest in step."
 
 pub fn on_next_bead(game: Game) -> Advice {
   if game.is_shut() {

@@ -26,7 +26,8 @@ pub fn wanted_place(game: Game) -> Int? {
   }
 
   bead = try game.next_bead()
-  strung = game.bay(bead.family).necklace
+  bay = game.bay(bead.family)
+  strung = bay.necklace
   var followers = game.hopper.line[1..].count(other => other == bead)
   for place in reverse strung.threaded.size..game.dealt_count(bead.family) {
     if strung.pattern[place] != bead { continue }
@@ -34,7 +35,10 @@ pub fn wanted_place(game: Game) -> Int? {
     followers -= 1
   }
 
-  none
+  // After a mistake there can be more of a kind than places for it, and the first in line goes
+  // first.
+  next_free = strung.threaded.size + bay.riders.size
+  if strung.pattern.get(next_free) == bead { next_free } else { none }
 }
 
 pub fn outlook_for(game: Game, slide: SlideId) -> Outlook? {
