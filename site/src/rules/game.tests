@@ -255,6 +255,12 @@ test "at four flicks a second, a good player makes nine flawless necklaces at an
       expect seen.fit is :right
     }
 
+    // Landing anywhere else in line would spoil the necklace, so the preview mustn't call it right.
+    for other in Lane.all {
+      tempting = outlook_for(game, SlideId { family, lane: other }) else panic("there's a bead")
+      if tempting.fit is :right { expect tempting.place == seen.place }
+    }
+
     expect game.flick(SlideId { family, lane })
     sent.push(places[0])
   }
