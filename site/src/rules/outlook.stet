@@ -55,10 +55,15 @@ pub fn outlook_for(game: Game, slide: SlideId) -> Outlook? {
       and seen.place == track.necklace.threaded.size + track.riders.size - seen.overtakes
   }
 
-  // A bead is never called right for a place where it would be a mistake.
+  // A bead is called right just when it would be, and so would those that are sliding ahead of it.
+  // Otherwise the overtaking that mends one of those would push this one out of its place.
   claim if result is some(seen) {
     (seen.fit == Fit.right)
-      == (seen.bead.family == slide.family and track.necklace.pattern.get(seen.place) == seen.bead)
+      == (seen.bead.family == slide.family
+        and track.necklace.pattern.get(seen.place) == seen.bead
+        and every turn in 0..track.riders.size - seen.overtakes {
+          track.necklace.pattern.get(track.necklace.threaded.size + turn) == track.riders[turn].bead
+        })
   }
 
   bead = try game.next_bead()
