@@ -62,3 +62,19 @@ test "an empty tray gets a bead on the beat that's promised, unless no necklace 
     if is_promised { expect game.is_shut() or game.hopper.in_tray == 1 }
   }
 }
+
+test "the preview warns of a right place behind a bead that's out of place" {
+  var game = Game(:gentle, 1)
+  home = game.hopper.line[2].family
+
+  // The first bead strays ahead of the pair that follows it, whose first is wanted in place 2.
+  expect game.flick(SlideId { family: home, lane: :silver })
+  expect game.flick(SlideId { family: game.hopper.line[0].family, lane: :silver })
+  _ = game.advance(3600)
+  seen = outlook_for(game, SlideId { family: home, lane: :silver }) else panic("there's a bead")
+  expect on_preview(game, seen) == Advice {
+    headline: "Lands in place 2, after 7.1 s.",
+    detail: "A {seen.bead.name} goes there, but a bead ahead of it is out of place.",
+    mood: :hopeful,
+  }
+}

@@ -4,9 +4,10 @@ import ./bead { Bead }
 import ./game { Game, SlideId }
 import ./necklace { Necklace }
 
-// A bead that's `early` comes right if that many others overtake it. One that's `spare` has lost
-// its place to a mistake, and one that's `astray` is in another family's bay.
-pub type Fit = right | early(Int) | late | spare | astray
+// A bead that's `unsettled` is set for a right place, but behind one that isn't. One that's `early`
+// comes right if that many others overtake it. One that's `spare` has lost its place to a mistake,
+// and one that's `astray` is in another family's bay.
+pub type Fit = right | unsettled | early(Int) | late | spare | astray
 
 // `place` is where the bead would be threaded, counting from 0, unless a later one overtook it.
 pub data Outlook { slide: SlideId, bead: Bead, trip_ms: Int, place: Int, overtakes: Int, fit: Fit }
@@ -75,7 +76,16 @@ pub fn outlook_for(game: Game, slide: SlideId) -> Outlook? {
 }
 
 fn fit_of(game: Game, bead: Bead, place: Int) -> Fit {
-  if game.bay(bead.family).necklace.pattern.get(place) == bead { return :right }
+  bay = game.bay(bead.family)
+  if bay.necklace.pattern.get(place) == bead {
+    for earlier in bay.necklace.threaded.size..place {
+      rider = bay.riders[earlier - bay.necklace.threaded.size]
+      if rider.bead != bay.necklace.pattern[earlier] { return :unsettled }
+    }
+
+    return :right
+  }
+
   wanted = wanted_place(game) else return :spare
   if wanted > place { :early(wanted - place) } else { :late }
 }
