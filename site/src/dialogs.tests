@@ -48,6 +48,16 @@ test "P pauses and carries on, and leaving the tab pauses" {
   expect tab.is_visible("Carry on")
 }
 
+test "a key carries on from the pause just if it pauses" {
+  key = each("p", "shift+p", "ctrl+p", "meta+p", "alt+p", "o")
+  tab = open_tab("/")
+  tab.press(key)
+  does_pause = tab.is_visible("Carry on")
+  if not does_pause { tab.click("Pause") }
+  tab.press(key)
+  expect tab.is_visible("Carry on") != does_pause
+}
+
 test "pausing drops a bead that's being carried back in the tray" {
   tab = open_tab("/")
   tab.point_at(css(".board"), 640.0, 262.0)
