@@ -21,7 +21,7 @@ view Pause() {
   <Dialog
     aria-label="Paused"
     on.close={session.resume()}
-    on.keydown={if event.key == "p" and not event.repeat { session.resume() }}
+    on.keydown={if shortcuts.keys_of(event) == "p" and not event.repeat { session.resume() }}
   >
     <h2>"Paused"</h2>
     <p>"The beads will wait where they are."</p>
