@@ -87,6 +87,22 @@ test "a second finger on the board doesn't take a handle from the first" {
   expect gold_wire(tab) == "M 0 0 C 20 185 220 100 330 150"
 }
 
+test "a press on a free handle under a locked one takes the free one, for the arrow keys too" {
+  tab = open_tab("/")
+  tab.resize(1280, 800)
+  point_in(tab, :ember, 130.0, 17.0)
+  tab.pointer_down()
+  point_in(tab, :ember, 115.0, 50.0)
+  tab.pointer_up()
+  flick(tab, 2)
+
+  point_in(tab, :ember, 115.0, 50.0)
+  tab.pointer_down()
+  expect coaching(tab)[0].starts_with("Slide 1 takes")
+  tab.pointer_up()
+  expect tab.is_focused("Slide 1's upper handle")
+}
+
 test "the arrow keys move a handle, and opposite keys undo each other" {
   tab = open_tab("/")
   for key in ["down", "left"] { tab.press_in("Slide 2's lower handle", key) }
