@@ -103,6 +103,24 @@ test "a press on a free handle under a locked one takes the free one, for the ar
   expect tab.is_focused("Slide 1's upper handle")
 }
 
+test "wherever two handles overlap, the one that's pointed at is the one that a click focuses" {
+  busy_slide = each(1, 2, 3)
+  tab = open_tab("/")
+  tab.resize(1280, 800)
+  point_in(tab, :ember, 130.0, 17.0)
+  tab.pointer_down()
+  point_in(tab, :ember, 120.0, 50.0)
+  tab.pointer_up()
+  flick(tab, busy_slide)
+  for x in 98..=132 by 4 {
+    point_in(tab, :ember, F64(x), 50.0)
+    pointed_at = attribute(tab, ".gripped", "aria-label")
+    tab.pointer_down()
+    tab.pointer_up()
+    expect tab.is_focused(pointed_at) and attribute(tab, ".gripped", "aria-label") == pointed_at
+  }
+}
+
 test "the arrow keys move a handle, and opposite keys undo each other" {
   tab = open_tab("/")
   for key in ["down", "left"] { tab.press_in("Slide 2's lower handle", key) }
