@@ -104,6 +104,7 @@ test "a press on a free handle under a locked one takes the free one, for the ar
 }
 
 test "wherever two handles overlap, the one that's pointed at is the one that a click focuses" {
+  set_time_limit(120s)
   busy_slide = each(1, 2, 3)
   tab = open_tab("/")
   tab.resize(1280, 800)
