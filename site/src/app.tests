@@ -153,6 +153,18 @@ test "on a phone that's held sideways, nothing hides the tray or the opening adv
   expect_nothing_hidden(tab)
 }
 
+test "nothing hides the tray or the opening advice in a window of any shape" {
+  set_time_limit(120s)
+  tab = open_tab("/")
+  tab.store(:local, "best-scores", `{"by_pace":{"gentle":1200}}`)
+  for width in [360, 480, 568, 667, 760, 844, 1024, 1440] {
+    for height in [300, 340, 390, 450, 520, 650, 900] {
+      tab.resize(width, height)
+      expect_nothing_hidden(tab)
+    }
+  }
+}
+
 fn expect_nothing_hidden(tab: BrowserTab) {
   welcome = tab.bounding_box(css(".welcome"))
   for box in tab.bounding_boxes(css(".dropped, .coach > *")) {
