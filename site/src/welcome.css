@@ -22,5 +22,13 @@ p { margin: 0; font-family: var(--font-heading); font-style: italic; line-height
 button { color: var(--cream) }
 button[aria-pressed="true"] { color: var(--night); background: var(--brass) }
 
+/* On a small board there's room only for the choice, above the hopper and clear of the advice. */
+@container (max-width: 48rem) {
+  .welcome { inset: 0 0 auto 46%; padding: 0.1em; border: 0; border-radius: var(--radius) }
+  .choice { flex-wrap: wrap; justify-content: center; row-gap: 0 }
+  :global(main:not(.tall)) :is(button, #best) { font-size: 0.75rem }
+  p { display: none }
+}
+
 :global(.tall) .welcome { inset: 0 0 auto; padding: 0.1em; border: 0; border-radius: var(--radius) }
 :global(.tall) p { display: none }
