@@ -79,3 +79,15 @@ test "starting over clears the slides and waits for a flick" {
   expect tray(tab).size == 2 and tab.count(css(".rider, .threaded")) == 0
   expect tab.texts(css(".trip"))[0] == "7.1 s"
 }
+
+test "the rules open at their beginning, with their button in sight" {
+  (width, height) = each((760, 340), (568, 300), (320, 520), (1366, 650))
+  tab = open_tab("/")
+  tab.resize(width, height)
+  tab.click("How to play")
+  wait(1s)
+  frame = tab.bounding_box(css("dialog"))
+  for box in tab.bounding_boxes(css("dialog h2, dialog button")) {
+    expect frame.y <= box.y and box.y + box.height <= frame.y + frame.height
+  }
+}
