@@ -8,6 +8,7 @@
   --radius: 12px;
   --night: #130f26;
   --velvet: #2b2152;
+  --sheet: #221a42;
   --cream: #f7eedb;
   --dim: #b3a9d1;
   --brass: #f0c05a;
@@ -20,7 +21,7 @@ main.dark {
   background: radial-gradient(ellipse 90% 80% at 50% 30%, var(--velvet), var(--night)) fixed var(--night);
 }
 
-dialog { width: min(36rem, 100vw - 1.5rem); color: var(--cream); background: #221a42; border: 1px solid #f0c05a55 }
+dialog { width: min(36rem, 100vw - 1.5rem); color: var(--cream); background: var(--sheet); border: 1px solid #f0c05a55 }
 dialog::backdrop { background: #0b081a99 }
 dialog kbd { color: var(--cream); border-color: var(--dim) }
 dialog h2 { font: italic 500 2rem var(--font-heading) }

@@ -60,6 +60,8 @@ view Help() {
         "A right bead earns {points_per_bead}, and {points_per_overtake} more for each bead that it overtook. A flawless necklace adds {flawless_bonus}. The game ends when {hooks} are hanging."
       </dd>
     </dl>
-    <footer><button class="primary" autofocus on.click={session.resume()}>"Got it"</button></footer>
+    <footer class="pinned">
+      <button class="primary" autofocus on.click={session.resume()}>"Got it"</button>
+    </footer>
   </Dialog>
 }
