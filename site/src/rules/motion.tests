@@ -17,6 +17,10 @@ test "on a straight slide, the distance grows with the square of the time" {
   expect distance.is_near(straight_acceleration * seconds * seconds / 2.0, 1e-6)
 }
 
+test "a bead is at the start until it's let go" {
+  expect Motion(straight).place_after(each(-10.0, -0.001, 0.0)) == curve.start
+}
+
 test "a swoop beats the shorter straight run, and a shallow start is slower than both" {
   direct = Motion(straight).total_seconds()
   expect Motion(Curve(5, 140, 170, 205)).total_seconds() < direct - 0.7
