@@ -10,19 +10,30 @@ Chromium.
     stet prove
     stet release        # writes the site to site/dist
 
+## Questions for the owner
+
+- **Should the hopper ever run out?** It deals only for the three necklaces on show, so it can miss
+  a beat or more while their last beads slide. Scripted players met that in up to one frantic game
+  in four. Dealing ahead would keep the beat, but for a necklace whose pattern can't be seen yet.
+- **Should the preview say when a rescue is out of reach?** An early bead is shown in amber, with "It
+  comes right if you send 1 bead past it", even on the bay's quickest slide, where none could pass.
+- **Should more be kept?** A new game resets the slides that you bent. A score counts only
+  once the last bead lands, so it's lost if you leave in the few seconds after the rail fills.
+
 ## How to play
 
 - **Flick** the front bead onto a slide in the lit bay. Drag it there, click the slide, or press 1
   to 9. Pointing at a slide previews the ride, and the place where the bead would land unless a
-  later one overtook it.
+  later one overtook it. Green means that it and the beads sliding ahead of it would all be right.
 - **Overtake.** Send an early bead down a shallow slide, and the next one down a steep swoop.
 - **Bend** an empty slide by dragging its handles, or with the arrow keys.
-- **Keep up.** The tray holds three beads, and a fourth spills the front one onto a gold slide.
+- **Keep up.** The tray holds three beads, and a fourth spills the front one onto a gold slide. The
+  tray turns red a beat before that.
 - A right bead earns 10, and 5 more for each bead that it overtook. A flawless necklace adds 50.
   The hopper shuts when nine necklaces hang, and beads that are still sliding get to land.
 
-Nothing moves until the first flick. P pauses, and so does leaving the window. The browser keeps
-your best score at each of the three paces, but not a game in progress.
+Nothing moves until the first flick. P pauses, and so does leaving the window while the hopper is
+open. The browser keeps your best score at each of the three paces, but not a game in progress.
 
 ## What the brief left open
 
@@ -51,9 +62,12 @@ a separate simulation of Newton's law, on generated curves and on the highest hu
 on the chosen slide with the landing time and the place in line that the preview gave, and leaves
 the other beads and bays alone. It's proved that the bead stays there until that very millisecond,
 and is then threaded in that bay, however the time is cut into frames. It's proved that the preview
-calls a bead right exactly when the necklace on show wants it in that place. Whether a wrong one is
-called early, late or spare is only tested. So are the page's words, tags and strobes, which are
-read back for all nine slides against the wires that are drawn.
+calls a bead right exactly when the necklace on show wants it in that place, and wants the beads
+that are sliding ahead of it in theirs. That says nothing of the beads that it overtakes. It's proved
+that the place which a bead is said to be wanted in is empty and has that bead in its pattern, and
+that some place is named whenever the next free one wants it. The rest of the advice is only tested.
+So are the page's words, tags and strobes, which are read back for all nine slides against the wires
+that are drawn.
 
 **Beads are threaded in the order they arrive.** It's proved that each bay's beads are in order of
 landing time, from one necklace to the next. It's proved that a flicked bead lines up behind any
@@ -61,8 +75,8 @@ that it ties with, and that each landing takes the first in line.
 
 **No bead is lost or doubled.** It's proved that beads leave the hopper only from the front, and that
 a bay's slides, its thread and its necklaces on the rail hold exactly the beads that were sent to it.
-It's proved that only a full tray spills. That a full tray does spill, and onto the bead's own gold
-slide, is only tested.
+It's proved that a tray spills only if it was already jammed a beat before. That a jammed tray turns
+red and does spill, and onto the bead's own gold slide, is only tested.
 
 **Finished necklaces hang with their mistakes.** It's proved that a necklace hangs as soon as it's
 finished and no sooner, with the pattern and the beads that it had on the thread, and that it never
@@ -83,8 +97,7 @@ drawn wire is the same curve, and where a handle stops when it's pulled too far,
 **The hopper gradually speeds up.** It's proved of the formula for a beat's length that it never
 grows, never shrinks by over 2% at once, and has halved after 60 beats. It's proved that the hopper's
 beats keep to that formula on the game's clock until it shuts, and that its pace can't be changed
-after the first flick. That a bead drops on each beat is only tested, through a whole game at each
-pace.
+after the first flick. That a bead drops on each beat, unless the hopper has run out, is only tested.
 
 Also only tested are the jumbling, the deal, the score, the gestures and the dialogs, and that a
 scripted player can make nine flawless necklaces at every pace. Whole games of careless play are
