@@ -1,5 +1,6 @@
 import random
-import ./rules/bead { Family }
+import ./rules/bead { Bead, Family }
+import ./rules/game { staged_game }
 
 test "a preview never names a place that the necklace hasn't got" {
   var game = Game(:frantic, 1), sent = 0
@@ -75,6 +76,36 @@ test "the preview warns of a right place behind a bead that's out of place" {
   expect on_preview(game, seen) == Advice {
     headline: "Lands in place 2, after 7.1 s.",
     detail: "A {seen.bead.name} goes there, but a bead ahead of it is out of place.",
+    mood: :hopeful,
+  }
+}
+
+// What's said of a slide in the front bead's own bay.
+fn said_of(game: Game, lane: Lane) -> Advice {
+  slide = SlideId { family: game.hopper.line[0].family, lane }
+  on_preview(game, outlook_for(game, slide) else panic("there's a bead"))
+}
+
+test "a right place is amber if taking it would displace right beads" {
+  game = staged_game(3, [(:leaf, 1000), (:flower, 5000), (:butterfly, 6000)], [:flower, :leaf], [])
+  expect said_of(game, :gold) == Advice {
+    headline: "Overtakes 2 and lands in place 5, after 4.1 s.",
+    detail: "A flower goes there, but it would displace 2 beads.",
+    mood: :hopeful,
+  }
+
+  expect said_of(game, :silver) == Advice {
+    headline: "Lands in place 7, after 7.1 s.",
+    detail: "It comes right if you send 1 bead past it.",
+    mood: :hopeful,
+  }
+}
+
+test "a right place is amber if taking it would push a right bead off the necklace's end" {
+  game = staged_game(7, [(:flower, 5000)], [:flower], [])
+  expect said_of(game, :gold) == Advice {
+    headline: "Overtakes 1 and lands in place 8, after 4.1 s.",
+    detail: "A flower goes there, but it would displace 1 bead.",
     mood: :hopeful,
   }
 }

@@ -55,3 +55,10 @@ test "a bead that arrives after a necklace is finished begins the next" {
   expect land_all(edit bay, 9000).size == 7
   expect bay.necklace.level == 1 and bay.necklace.threaded.size == 1
 }
+
+// A bay whose silver slide holds beads that land at the given times.
+pub fn staged_bay(strung: Necklace, sliding: [(Bead, Int)]) -> Bay {
+  var bay = Bay { ..new_bay(), necklace: strung }
+  for (bead, lands_at) in sliding { bay.launch(bead, :silver, lands_at - bay.trip_ms(:silver)) }
+  bay
+}

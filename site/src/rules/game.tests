@@ -1,4 +1,6 @@
+import ./bay { staged_bay }
 import ./curve { Curve }
+import ./necklace { staged_necklace }
 import ./outlook { outlook_for, wanted_place }
 
 test "a full tray spills its front bead down its own bay's gold slide" {
@@ -268,4 +270,20 @@ test "at four flicks a second, a good player makes nine flawless necklaces at an
   // Later necklaces come in harder jumbles than a swapped pair.
   expect earliest >= 2
   expect game.rail.size >= 9 and game.rail.all(hung => hung.is_flawless())
+}
+
+// A gentle game that's under way, at the start of a beat of 3.6 s. Meadow's necklace wants leaf,
+// flower and butterfly in turn, in eight places. Each sliding bead comes with the time it has left.
+pub fn staged_game(threaded: Int, sliding: [(Bead, Int)], tray: [Bead], tube: [Bead]) -> Game {
+  pattern = List.filled_by(8, place => [Bead.leaf, Bead.flower, Bead.butterfly][place % 3])
+  var game = Game(:gentle, 1)
+  game.bays[Int(Family.meadow)] = staged_bay(staged_necklace(pattern, threaded), sliding)
+  game.hopper = Hopper(:gentle)
+
+  // The game has begun once a bead has been taken.
+  game.hopper.load([Bead.heart] + tray + tube)
+  game.hopper.drop_bead()
+  _ = game.hopper.take_front()
+  for _ in tray { game.hopper.drop_bead() }
+  game
 }

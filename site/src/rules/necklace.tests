@@ -33,3 +33,10 @@ test "a bay's necklaces have six beads, then eight, and nine from then on" {
     expect Necklace(:ocean, level, edit rng).pattern.size == length
   }
 }
+
+// A necklace with a chosen pattern, whose first `threaded` beads are right.
+pub fn staged_necklace(pattern: [Bead], threaded: Int) -> Necklace {
+  var strung = Necklace { family: pattern[0].family, level: 1, pattern }
+  for bead in pattern[..threaded] { strung.thread(Threaded { bead, landed_at: 0, overtook: 0 }) }
+  strung
+}
