@@ -56,14 +56,21 @@ pub fn outlook_for(game: Game, slide: SlideId) -> Outlook? {
       and seen.place == track.necklace.threaded.size + track.riders.size - seen.overtakes
   }
 
-  // A bead is called right just when it would be, and so would those that are sliding ahead of it.
-  // Otherwise the overtaking that mends one of those would push this one out of its place.
+  // A bead is called right just when it would be, so would those that are sliding ahead of it, and
+  // none that it overtakes would lose a right place. If one ahead were wrong, the overtaking that
+  // mends it would push this one out of its place.
   claim if result is some(seen) {
+    Necklace { pattern, threaded, .. } = track.necklace
     (seen.fit == Fit.right)
       == (seen.bead.family == slide.family
-        and track.necklace.pattern.get(seen.place) == seen.bead
-        and every turn in 0..track.riders.size - seen.overtakes {
-          track.necklace.pattern.get(track.necklace.threaded.size + turn) == track.riders[turn].bead
+        and pattern.get(seen.place) == seen.bead
+        and every turn, rider in track.riders {
+          was_right = pattern.get(threaded.size + turn) == rider.bead
+          if threaded.size + turn < seen.place {
+            was_right
+          } else {
+            not was_right or pattern.get(threaded.size + turn + 1) == rider.bead
+          }
         })
   }
 
