@@ -24,7 +24,7 @@ Chromium.
 
 - **Flick** the front bead onto a slide in the lit bay. Drag it there, click the slide, or press 1
   to 9. Pointing at a slide previews the ride, and the place where the bead would land unless a
-  later one overtook it. Green means that it and the beads sliding ahead of it would all be right.
+  later one overtook it.
 - **Overtake.** Send an early bead down a shallow slide, and the next one down a steep swoop.
 - **Bend** an empty slide by dragging its handles, or with the arrow keys.
 - **Keep up.** The tray holds three beads, and a fourth spills the front one onto a gold slide. The
@@ -34,6 +34,16 @@ Chromium.
 
 Nothing moves until the first flick. P pauses, and so does leaving the window while the hopper is
 open. The browser keeps your best score at each of the three paces, but not a game in progress.
+
+## What the preview promises
+
+A flick *displaces* a sliding bead if it moves it from a place that wants it to one that doesn't, or
+off the necklace's end.
+
+- **Green** means that the bead and those sliding ahead of it would all be right, and that it would
+  displace none.
+- **Amber for a right place** says how many beads it would displace, or else that a bead ahead of it
+  is out of place.
 
 ## What the brief left open
 
@@ -62,9 +72,9 @@ a separate simulation of Newton's law, on generated curves and on the highest hu
 on the chosen slide with the landing time and the place in line that the preview gave, and leaves
 the other beads and bays alone. It's proved that the bead stays there until that very millisecond,
 and is then threaded in that bay, however the time is cut into frames. It's proved that the preview
-calls a bead right exactly when the necklace on show wants it in that place, and wants the beads
-that are sliding ahead of it in theirs. That says nothing of the beads that it overtakes. It's proved
-that the place which a bead is said to be wanted in is empty and has that bead in its pattern, and
+calls a bead right exactly when the necklace on show wants it in that place, wants the beads that
+are sliding ahead of it in theirs, and none would be displaced. It's proved that a right place which
+would displace beads is reported as that, with their number. It's proved that the place which a bead is said to be wanted in is empty and has that bead in its pattern, and
 that some place is named whenever the next free one wants it. The rest of the advice is only tested.
 So are the page's words, tags and strobes, which are read back for all nine slides against the wires
 that are drawn.

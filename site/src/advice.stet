@@ -51,6 +51,8 @@ pub fn on_preview(game: Game, seen: Outlook) -> Advice {
   passing = if seen.overtakes > 0 { "Overtakes {seen.overtakes} and lands" } else { "Lands" }
   detail: Text = match seen.fit {
     :right => "That's just where a {seen.bead.name} goes."
+    :displacing(count) =>
+      "A {seen.bead.name} goes there, but it would displace {count.with_noun("bead")}."
     :unsettled => "A {seen.bead.name} goes there, but a bead ahead of it is out of place."
     :early(count) => "It comes right if you send {count.with_noun("bead")} past it."
     :late => "That's too late. {remedy(game, seen)}"
@@ -100,7 +102,7 @@ pub fn on_bending(game: Game, slide: SlideId, is_refused: Bool) -> Advice {
 pub fn mood_of(seen: Outlook) -> Mood {
   match seen.fit {
     :right => :good
-    :unsettled | :early(_) => :hopeful
+    :displacing(_) | :unsettled | :early(_) => :hopeful
     :late | :spare | :astray => :bad
   }
 }

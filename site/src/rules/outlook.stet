@@ -1,13 +1,14 @@
 // What the preview says of the next bead: where it's wanted, and how a slide would serve it.
-import ./bay { Preview }
+import ./bay { Bay, Preview }
 import ./bead { Bead }
 import ./game { Game, SlideId }
 import ./necklace { Necklace }
 
-// A bead that's `unsettled` is set for a right place, but behind one that isn't. One that's `early`
-// comes right if that many others overtake it. One that's `spare` has lost its place to a mistake,
-// and one that's `astray` is in another family's bay.
-pub type Fit = right | unsettled | early(Int) | late | spare | astray
+// A bead that's `displacing` is set for a right place, but would push that many others out of
+// theirs. One that's `unsettled` is set for a right place, but behind one that isn't. One that's
+// `early` comes right if that many others overtake it. One that's `spare` has lost its place to a
+// mistake, and one that's `astray` is in another family's bay.
+pub type Fit = right | displacing(Int) | unsettled | early(Int) | late | spare | astray
 
 // `place` is where the bead would be threaded, counting from 0, unless a later one overtook it.
 pub data Outlook { slide: SlideId, bead: Bead, trip_ms: Int, place: Int, overtakes: Int, fit: Fit }
@@ -74,6 +75,17 @@ pub fn outlook_for(game: Game, slide: SlideId) -> Outlook? {
         })
   }
 
+  // If its own place is right but it would displace others, the preview says so, and counts them.
+  claim if result is some(seen) {
+    displaced = displaced_by(track, seen.place)
+    is_own_place_right =
+      seen.bead.family == slide.family and track.necklace.pattern.get(seen.place) == seen.bead
+    match seen.fit {
+      :displacing(count) => is_own_place_right and count == displaced and count > 0
+      else => not is_own_place_right or displaced == 0
+    }
+  }
+
   bead = try game.next_bead()
   bay = game.bay(slide.family)
   Preview { lands_at, ahead, overtakes } = bay.preview(slide.lane, game.now)
@@ -84,7 +96,9 @@ pub fn outlook_for(game: Game, slide: SlideId) -> Outlook? {
 
 fn fit_of(game: Game, bead: Bead, place: Int) -> Fit {
   bay = game.bay(bead.family)
+  displaced = displaced_by(bay, place)
   if bay.necklace.pattern.get(place) == bead {
+    if displaced > 0 { return :displacing(displaced) }
     for earlier in bay.necklace.threaded.size..place {
       rider = bay.riders[earlier - bay.necklace.threaded.size]
       if rider.bead != bay.necklace.pattern[earlier] { return :unsettled }
@@ -95,4 +109,24 @@ fn fit_of(game: Game, bead: Bead, place: Int) -> Fit {
 
   wanted = wanted_place(game) else return :spare
   if wanted > place { :early(wanted - place) } else { :late }
+}
+
+// How many sliding beads would lose a right place, if another landed in `place` and pushed them on.
+fn displaced_by(bay: Bay, place: Int) -> Int {
+  spec first = bay.necklace.threaded.size
+  claim result == range_list(0, bay.riders.size).count(turn => {
+    first + turn >= place
+      and bay.necklace.pattern.get(first + turn) == bay.riders[turn].bead
+      and bay.necklace.pattern.get(first + turn + 1) != bay.riders[turn].bead
+  })
+
+  var count = 0
+  for turn, rider in bay.riders {
+    held = bay.necklace.threaded.size + turn
+    is_right = bay.necklace.pattern.get(held) == rider.bead
+    stays_right = held < place or bay.necklace.pattern.get(held + 1) == rider.bead
+    if is_right and not stays_right { count += 1 }
+  }
+
+  count
 }
