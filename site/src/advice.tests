@@ -1,6 +1,8 @@
 import random
 import ./rules/bead { Bead, Family }
+import ./rules/curve { Curve }
 import ./rules/game { staged_game }
+import ./rules/slide { Slide }
 
 test "a preview never names a place that the necklace hasn't got" {
   var game = Game(:frantic, 1), sent = 0
@@ -108,4 +110,91 @@ test "a right place is amber if taking it would push a right bead off the neckla
     detail: "A flower goes there, but it would displace 1 bead.",
     mood: :hopeful,
   }
+}
+
+const promise = (Mood.hopeful, "It comes right if you send 1 bead past it.")
+const hold = (Mood.bad, "That's too early. Hold this bead a moment.")
+const none_slow_enough = (Mood.bad, "That's too early. None of these slides is slow enough.")
+
+fn try_slide(game: Game, lane: Lane) -> (Mood, Text) {
+  number = Int(game.hopper.line[0].family) * 3 + Int(lane) + 1
+  (:bad, "That's too early. Try slide {number}, the {lane.name} one.")
+}
+
+// The color and the words for the silver, gold and copper slides of the front bead's bay.
+fn verdicts(game: Game) -> List<(Mood, Text)> {
+  Lane.all.map(lane => (said_of(game, lane).mood, said_of(game, lane).detail))
+}
+
+fn bend_to(edit game: Game, lane: Lane, depth: Int, trip_ms: Int) {
+  slide = SlideId { family: game.hopper.line[0].family, lane }
+  expect game.bend(slide, Slide.along(Curve(110, depth, 220, 100)) else panic("it's downhill"))
+  expect game.trip_ms(slide) == trip_ms
+}
+
+// The bead for place 2 is in the tray, and the one for place 1 drops in 3.5 s.
+fn waiting_for_a_leaf(tray: [Bead]) -> Game {
+  var game = staged_game(0, [], tray, [:leaf])
+  _ = game.advance(100)
+  game
+}
+
+test "a new game promises no rescue on the slide that nothing could pass" (seed: u16) {
+  game = Game(:gentle, seed)
+  expect verdicts(game) == [promise, promise, try_slide(game, :silver)]
+}
+
+test "a rescue goes by the bay's quickest slide as it's now shaped" {
+  var game = Game(:gentle, 1)
+  bend_to(edit game, :copper, 18, 5009)
+  expect verdicts(game) == [promise, try_slide(game, :silver), promise]
+}
+
+test "a bead is to be held until the one that has to pass it is about to drop" {
+  var game = waiting_for_a_leaf([:flower])
+  expect verdicts(game) == [hold, hold, hold]
+  _ = game.advance(500)
+  expect verdicts(game) == [promise, try_slide(game, :silver), try_slide(game, :silver)]
+}
+
+test "a bead in the tray is no rescue unless it's wanted earlier" {
+  expect verdicts(waiting_for_a_leaf([:flower, :butterfly])) == [hold, hold, hold]
+}
+
+test "a dead heat is no rescue" {
+  var game = waiting_for_a_leaf([:flower])
+
+  // Silver takes 7,079 ms, and copper 3,285.
+  _ = game.advance(3500 + 500 + 3285 - 7079)
+  expect verdicts(game)[0] == hold
+  _ = game.advance(1)
+  expect verdicts(game)[0] == promise
+}
+
+test "slides that are all alike are none of them slow enough" {
+  var game = Game(:gentle, 1)
+  bend_to(edit game, :silver, 44, 4177)
+  bend_to(edit game, :copper, 54, 4009)
+  expect verdicts(game) == [none_slow_enough, none_slow_enough, none_slow_enough]
+}
+
+test "nobody is told to hold a bead while the tray is red" {
+  game = waiting_for_a_leaf([:flower, :butterfly, :heart])
+  expect game.hopper.is_jammed()
+  expect verdicts(game) == [none_slow_enough, none_slow_enough, none_slow_enough]
+}
+
+test "a flick that would displace a bead is promised no rescue" {
+  // On gold the butterfly lands second, and the first leaf could pass it.
+  tray = [Bead.butterfly, Bead.leaf, Bead.leaf]
+  expect verdicts(staged_game(0, [(:flower, 1000), (:heart, 5000)], tray, []))[1] == promise
+  expect verdicts(staged_game(0, [(:flower, 1000), (:flower, 5000)], tray, []))[1]
+    == none_slow_enough
+}
+
+test "a rescue by two beads waits for the second of them" {
+  var game = staged_game(0, [], [:butterfly, :leaf], [:flower])
+  expect verdicts(game)[0] == hold
+  _ = game.advance(500)
+  expect verdicts(game)[0] == (Mood.hopeful, "It comes right if you send 2 beads past it.")
 }

@@ -1,6 +1,7 @@
 import test_tabs { BrowserTab, css, open_tab, wait }
 import ../reading {
-  attribute, flick, flick_onto, lit_bay, numbers_in, pattern, place_of, point_in, threaded, tray,
+  attribute, coaching, flick, flick_onto, lit_bay, numbers_in, pattern, place_of, point_in,
+  threaded, tray,
 }
 import ../rules/curve { Curve }
 import ../rules/game { SlideId, all_slides }
@@ -124,4 +125,19 @@ test "tags count on from the beads already threaded, and show where beads then l
   tab.set_frame_rate(5)
   wait(7500ms)
   expect threaded(tab, bay) == [first, quick, slow]
+}
+
+test "a new game shows the lit bay's copper slide in red, and names a slower one" {
+  tab = open_tab("/")
+  first = Int(lit_bay(tab)) * 3 + 1
+  for number in [first, first + 1] {
+    tab.focus("Flick onto slide {number}")
+    expect tab.count(css(".proposed.hopeful, .coach.hopeful")) == 2
+    expect coaching(tab)[1] == "It comes right if you send 1 bead past it."
+  }
+
+  tab.focus("Flick onto slide {first + 2}")
+  expect tab.count(css(".proposed.bad, .coach.bad")) == 2
+  expect coaching(tab)
+    == ["Lands in place 1, after 3.3 s.", "That's too early. Try slide {first}, the silver one."]
 }
