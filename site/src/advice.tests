@@ -2,6 +2,7 @@ import random
 import ./rules/bead { Bead, Family }
 import ./rules/curve { Curve }
 import ./rules/game { staged_game }
+import ./rules/outlook { moments_of_play }
 import ./rules/slide { Slide }
 
 test "a preview never names a place that the necklace hasn't got" {
@@ -197,4 +198,95 @@ test "a rescue by two beads waits for the second of them" {
   expect verdicts(game)[0] == hold
   _ = game.advance(500)
   expect verdicts(game)[0] == (Mood.hopeful, "It comes right if you send 2 beads past it.")
+}
+
+// How long each bead that's wanted earlier than the front one takes to drop, found by running the
+// hopper. Each kind's beads share out the last places that were dealt for it, in the order they
+// drop.
+fn waits_for_earlier_beads(game: Game, wanted: Int) -> List<Int> {
+  front = game.hopper.line[0]
+  strung = game.bay(front.family).necklace
+  var places = Map<Bead, List<Int>>()
+  for place in reverse strung.threaded.size..game.dealt_count(front.family) {
+    kind = strung.pattern[place]
+    edit shared_out = places.get_or_insert(kind, [])
+    if shared_out.size < game.hopper.line.count(bead => bead == kind) { shared_out.push(place) }
+  }
+
+  var hopper = copy game.hopper, ms = 0, waits = List<Int>()
+  while places.any((_, left) => left.any(place => place < wanted)) {
+    while hopper.front() is none {
+      ms += 1
+      if hopper.tick() { hopper.drop_bead() }
+    }
+
+    bead = hopper.take_front() else panic("one has dropped")
+    place = places.get_or_insert(bead, []).pop() else continue
+    if place < wanted and bead != front { waits.push(ms) }
+  }
+
+  waits
+}
+
+// How many beads have to pass the front one on this slide. It's none unless it would land early.
+fn places_short(game: Game, lane: Lane) -> Int? {
+  front = game.hopper.line[0]
+  bay = game.bay(front.family)
+  place = bay.necklace.threaded.size + bay.preview(lane, game.now).ahead
+  wanted = try wanted_place(game)
+  if place < wanted and bay.necklace.pattern[place] != front { wanted - place } else { none }
+}
+
+fn is_rescuable(game: Game, lane: Lane, waits: [Int]) -> Bool {
+  needed = places_short(game, lane) else return false
+  bay = game.bay(game.hopper.line[0].family)
+  var after = copy bay
+  after.launch(game.hopper.line[0], lane, game.now)
+  open = bay.necklace.pattern[bay.necklace.threaded.size..]
+  for turn, rider in bay.riders {
+    new_turn = if after.riders[turn] == rider { turn } else { turn + 1 }
+    if open.get(turn) == rider.bead and open.get(new_turn) != rider.bead { return false }
+  }
+
+  passing = waits.count(wait => Lane.all.any(other => {
+    after.preview(other, game.now + wait + 500).lands_at < game.now + bay.trip_ms(lane)
+  }))
+
+  passing >= needed
+}
+
+// The first slide on which the front bead would be green, or could be rescued.
+fn workable_lane(game: Game, waits: [Int]) -> Lane? {
+  Lane.all.first_where(lane => said_of(game, lane).mood == :good or is_rescuable(game, lane, waits))
+}
+
+fn is_to_be_held(game: Game, waits: [Int]) -> Bool {
+  waits.any(wait => wait > 0) and not game.hopper.is_jammed()
+}
+
+test "all through a game, an early bead gets the promise or the remedy that a plain model gives" (
+  seed: u16,
+) {
+  set_time_limit(120s)
+  for game in moments_of_play(seed, each(0.0, 0.1)) {
+    waits = waits_for_earlier_beads(game, wanted_place(game) else 0)
+    for lane in Lane.all {
+      said = verdicts(game)[Int(lane)]
+      needed = places_short(game, lane) else {
+        expect not said.1.contains("comes right") and not said.1.contains("too early")
+        continue
+      }
+
+      if is_rescuable(game, lane, waits) {
+        expect said
+          == (Mood.hopeful, "It comes right if you send {needed.with_noun("bead")} past it.")
+      } else if workable_lane(game, waits) is some(better) {
+        expect said == try_slide(game, better)
+      } else if is_to_be_held(game, waits) {
+        expect said == hold
+      } else {
+        expect said == none_slow_enough
+      }
+    }
+  }
 }
