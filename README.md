@@ -15,8 +15,6 @@ Chromium.
 - **Should the hopper ever run out?** It deals only for the three necklaces on show, so it can miss
   a beat or more while their last beads slide. Scripted players met that in up to one frantic game
   in four. Dealing ahead would keep the beat, but for a necklace whose pattern can't be seen yet.
-- **Should the preview say when a rescue is out of reach?** An early bead is shown in amber, with "It
-  comes right if you send 1 bead past it", even on the bay's quickest slide, where none could pass.
 - **Should more be kept?** A new game resets the slides that you bent. A score counts only
   once the last bead lands, so it's lost if you leave in the few seconds after the rail fills.
 
@@ -44,6 +42,19 @@ off the necklace's end.
   displace none.
 - **Amber for a right place** says how many beads it would displace, or else that a bead ahead of it
   is out of place.
+- **Amber for an early bead** promises that it comes right if you send N beads past it. The promise
+  is made just when the flick displaces nothing, and N of the beads behind it, in the tray or the
+  hopper, are both:
+  - wanted earlier in that necklace. Beads of one kind take their places in the order they drop.
+  - able to land strictly before it on the bay's quickest slide, if they're flicked half a second
+    after they drop, or half a second from now if they're in the tray.
+- **Red for an early bead** says that it's too early, and gives the first remedy that applies. It
+  names a slide of that bay that's green or has the promise. Or it says to hold the bead, if one
+  that's wanted earlier has yet to drop and the tray isn't red. Or it says that none is slow enough.
+
+The promise assumes no more bending, and says nothing of the passing beads' order among themselves.
+It also assumes that they can be flicked, which they can't if the ninth necklace shuts the hopper
+first.
 
 ## What the brief left open
 
@@ -78,6 +89,13 @@ would displace beads is reported as that, with their number. It's proved that th
 that some place is named whenever the next free one wants it. The rest of the advice is only tested.
 So are the page's words, tags and strobes, which are read back for all nine slides against the wires
 that are drawn.
+
+**A rescue is promised only when it's in reach.** It's proved that an early bead has the promise
+exactly when the rule above allows it, with drop times that follow the hopper's beats, and is
+otherwise too early. It's proved that sending that many beads past it puts it in a place that wants
+it, and that the bay has a slide that's over half a second quicker. Which place a bead is meant for,
+and so which beads are wanted earlier, is only tested, as is the choice of remedy. Whole games are
+compared with a plain model for those.
 
 **Beads are threaded in the order they arrive.** It's proved that each bay's beads are in order of
 landing time, from one necklace to the next. It's proved that a flicked bead lines up behind any

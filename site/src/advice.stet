@@ -2,8 +2,9 @@
 // it.
 import ./board/drawing { seconds }
 import ./rules/bay { Lane }
+import ./rules/bead { Family }
 import ./rules/game { Game, SlideId }
-import ./rules/outlook { Fit, Outlook, outlook_for, wanted_place }
+import ./rules/outlook { Fit, Outlook, awaits_earlier_bead, outlook_for, wanted_place }
 
 pub type Mood = calm | good | hopeful | bad
 pub data Advice { headline: Text, detail: Text, mood: Mood = :calm }
@@ -55,6 +56,7 @@ pub fn on_preview(game: Game, seen: Outlook) -> Advice {
       "A {seen.bead.name} goes there, but it would displace {count.with_noun("bead")}."
     :unsettled => "A {seen.bead.name} goes there, but a bead ahead of it is out of place."
     :early(count) => "It comes right if you send {count.with_noun("bead")} past it."
+    :too_early => "That's too early. {remedy_for_early(game, seen.slide.family)}"
     :late => "That's too late. {remedy(game, seen)}"
     :spare => spare_detail
     // The pointer is often just resting in the last bead's bay, so lead with where to go.
@@ -65,6 +67,28 @@ pub fn on_preview(game: Game, seen: Outlook) -> Advice {
   }
 
   Advice { headline: "{passing} {landing}.", detail, mood: mood_of(seen) }
+}
+
+// The first of a bay's slides where the next bead's fit passes `is_suitable`.
+fn slide_where(game: Game, family: Family, is_suitable: fn(Fit) -> Bool) -> SlideId? {
+  for lane in Lane.all {
+    slide = SlideId { family, lane }
+    if outlook_for(game, slide) is some(seen) and is_suitable(seen.fit) { return slide }
+  }
+
+  none
+}
+
+fn is_workable(fit: Fit) -> Bool { fit is :right | :early(_) }
+
+fn remedy_for_early(game: Game, family: Family) -> Text {
+  if slide_where(game, family, is_workable) is some(slide) {
+    "Try slide {slide.number()}, the {slide.lane.name} one."
+  } else if awaits_earlier_bead(game) and not game.hopper.is_jammed() {
+    "Hold this bead a moment."
+  } else {
+    "None of these slides is slow enough."
+  }
 }
 
 fn remedy(game: Game, late: Outlook) -> Text {
@@ -103,6 +127,6 @@ pub fn mood_of(seen: Outlook) -> Mood {
   match seen.fit {
     :right => :good
     :displacing(_) | :unsettled | :early(_) => :hopeful
-    :late | :spare | :astray => :bad
+    :too_early | :late | :spare | :astray => :bad
   }
 }

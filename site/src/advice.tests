@@ -1,5 +1,5 @@
 import random
-import ./rules/bead { Bead, Family }
+import ./rules/bead { Bead }
 import ./rules/curve { Curve }
 import ./rules/game { staged_game }
 import ./rules/outlook { moments_of_play }
@@ -200,15 +200,22 @@ test "a rescue by two beads waits for the second of them" {
   expect verdicts(game)[0] == (Mood.hopeful, "It comes right if you send 2 beads past it.")
 }
 
+test "where a stray has left two beads for one place, the first to drop has it" {
+  expect verdicts(staged_game(0, [], [:flower, :leaf], [:leaf]))[0] == promise
+  expect verdicts(staged_game(0, [(:leaf, 1000)], [:butterfly, :leaf], []))[0] == none_slow_enough
+}
+
 // How long each bead that's wanted earlier than the front one takes to drop, found by running the
 // hopper. Each kind's beads share out the last places that were dealt for it, in the order they
 // drop.
 fn waits_for_earlier_beads(game: Game, wanted: Int) -> List<Int> {
   front = game.hopper.line[0]
-  strung = game.bay(front.family).necklace
+  bay = game.bay(front.family)
+  strung = bay.necklace
   var places = Map<Bead, List<Int>>()
   for place in reverse strung.threaded.size..game.dealt_count(front.family) {
     kind = strung.pattern[place]
+    if place < wanted and bay.riders.get(place - strung.threaded.size)?.bead == kind { continue }
     edit shared_out = places.get_or_insert(kind, [])
     if shared_out.size < game.hopper.line.count(bead => bead == kind) { shared_out.push(place) }
   }

@@ -53,6 +53,13 @@ pub fn Bay.slide(self, lane: Lane) -> read Slide { @slides[Int(lane)] }
 // The time from a flick to the landing.
 pub fn Bay.trip_ms(self, lane: Lane) -> Int { hop_ms + @slide(lane).ride_ms }
 
+pub fn Bay.quickest_trip_ms(self) -> Int {
+  claim every lane: Lane { result <= @trip_ms(lane) }
+  claim any lane: Lane { result == @trip_ms(lane) }
+
+  min(@trip_ms(:silver), min(@trip_ms(:gold), @trip_ms(:copper)))
+}
+
 pub fn Bay.is_occupied(self, lane: Lane) -> Bool { @riders.any(rider => rider.lane == lane) }
 
 // Gives a slide a new shape, and returns false if it's occupied.

@@ -253,6 +253,11 @@ test "at four flicks a second, a good player makes nine flawless necklaces at an
     if seen.fit is :early(passers) {
       expect seen.place + passers == places[0]
       earliest = max(earliest, passers)
+    } else if seen.fit is :too_early {
+      // A red tray can press this player into a rescue that leaves under half a second for a flick.
+      expect seen.place < places[0] and game.hopper.is_jammed()
+      expect places[tray_size..].any(place => place < places[0])
+      expect game.hopper.ms_until_drop(tray_size) + 500 + 3285 >= seen.trip_ms
     } else {
       expect seen.fit is :right
     }

@@ -91,3 +91,22 @@ pub fn Hopper.beat_length(self) -> Int { beat_ms(@pace, @beats) }
 
 // How much of this beat has gone, from 0 to 1.
 pub fn Hopper.beat_progress(self) -> F64 { F64(@ms_into_beat) / F64(@beat_length()) }
+
+// How long it is until the bead at `position` in the line drops. It's 0 for one that's in the tray.
+pub fn Hopper.ms_until_drop(self, position: Int) -> Int {
+  spec its_beat = @beats + position - @in_tray
+  claim result >= 0 and (result == 0) == (position < @in_tray)
+  claim if position >= @in_tray {
+    @running_ms() + result == ms_for_beats(@pace, its_beat) + beat_ms(@pace, its_beat)
+  }
+
+  if position < @in_tray { return 0 }
+  var ms = @beat_length() - @ms_into_beat
+  for beat in @beats..@beats + position - @in_tray {
+    invariant @running_ms() + ms == ms_for_beats(@pace, beat) + beat_ms(@pace, beat)
+
+    ms += beat_ms(@pace, beat + 1)
+  }
+
+  ms
+}

@@ -41,3 +41,12 @@ test "a new pace starts its beat afresh" {
   hopper.set_pace(:frantic)
   expect hopper.beat_progress() == 0.0 and hopper.beat_length() == 1500
 }
+
+test "the wait for a bead counts the rest of this beat, and the quicker ones that follow" {
+  var hopper = Hopper(:gentle)
+  hopper.load([Bead.star, Bead.heart, Bead.star, Bead.heart])
+  hopper.drop_bead()
+  for _ in 0..100 { _ = hopper.tick() }
+  expect [0, 1, 2, 3].map(position => hopper.ms_until_drop(position))
+    == [0, 3500, 3500 + 3540, 3500 + 3540 + 3483]
+}

@@ -4,11 +4,15 @@ import ./bead { Bead }
 import ./game { Game, SlideId }
 import ./necklace { Necklace }
 
+// A rescue allows the player this long to flick each bead, once it's in the tray.
+const reaction_ms = 500
+
 // A bead that's `displacing` is set for a right place, but would push that many others out of
 // theirs. One that's `unsettled` is set for a right place, but behind one that isn't. One that's
-// `early` comes right if that many others overtake it. One that's `spare` has lost its place to a
-// mistake, and one that's `astray` is in another family's bay.
-pub type Fit = right | displacing(Int) | unsettled | early(Int) | late | spare | astray
+// `early` comes right if that many others overtake it, and they can. One that's `too_early` has no
+// such rescue. One that's `spare` has lost its place to a mistake, and one that's `astray` is in
+// another family's bay.
+pub type Fit = right | displacing(Int) | unsettled | early(Int) | too_early | late | spare | astray
 
 // `place` is where the bead would be threaded, counting from 0, unless a later one overtook it.
 pub data Outlook { slide: SlideId, bead: Bead, trip_ms: Int, place: Int, overtakes: Int, fit: Fit }
@@ -86,15 +90,39 @@ pub fn outlook_for(game: Game, slide: SlideId) -> Outlook? {
     }
   }
 
+  // An early bead is promised a rescue just if it displaces none, and as many beads as have to pass
+  // it are wanted earlier and could land first. Otherwise it's too early.
+  claim if result is some(seen) {
+    needed = (wanted_place(game) else 0) - seen.place
+    is_early = seen.bead.family == slide.family
+      and needed > 0
+      and track.necklace.pattern.get(seen.place) != seen.bead
+    is_in_reach =
+      displaced_by(track, seen.place) == 0 and rescuers(game, track, seen.trip_ms) >= needed
+    match seen.fit {
+      :early(count) => is_early and is_in_reach and count == needed
+      :too_early => is_early and not is_in_reach
+      else => not is_early
+    }
+  }
+
+  // A player who sends that many past it does get it right, and has a quicker slide to do it on.
+  claim if result is some(seen) and seen.fit is :early(count) {
+    track.necklace.pattern.get(seen.place + count) == seen.bead
+      and 1 <= count < game.hopper.line.size
+      and track.quickest_trip_ms() + 500 < seen.trip_ms
+  }
+
   bead = try game.next_bead()
   bay = game.bay(slide.family)
   Preview { lands_at, ahead, overtakes } = bay.preview(slide.lane, game.now)
   place = bay.necklace.threaded.size + ahead
-  fit = if bead.family == slide.family { fit_of(game, bead, place) } else { Fit.astray }
-  Outlook { slide, bead, trip_ms: lands_at - game.now, place, overtakes, fit }
+  trip_ms = lands_at - game.now
+  fit = if bead.family == slide.family { fit_of(game, bead, place, trip_ms) } else { Fit.astray }
+  Outlook { slide, bead, trip_ms, place, overtakes, fit }
 }
 
-fn fit_of(game: Game, bead: Bead, place: Int) -> Fit {
+fn fit_of(game: Game, bead: Bead, place: Int, trip_ms: Int) -> Fit {
   bay = game.bay(bead.family)
   displaced = displaced_by(bay, place)
   if bay.necklace.pattern.get(place) == bead {
@@ -108,7 +136,58 @@ fn fit_of(game: Game, bead: Bead, place: Int) -> Fit {
   }
 
   wanted = wanted_place(game) else return :spare
-  if wanted > place { :early(wanted - place) } else { :late }
+  if wanted <= place { return :late }
+  can_be_rescued = displaced == 0 and rescuers(game, bay, trip_ms) >= wanted - place
+  if can_be_rescued { :early(wanted - place) } else { :too_early }
+}
+
+// How many beads are wanted earlier than the next one, and could beat a trip of `trip_ms` that it
+// began now. A dead heat would go to the next bead.
+fn rescuers(game: Game, bay: Bay, trip_ms: Int) -> Int {
+  claim result == range_list(1, game.hopper.line.size).count(position => {
+    is_wanted_earlier(game, position)
+      and game.hopper.ms_until_drop(position) + 500 + bay.quickest_trip_ms() < trip_ms
+  })
+
+  claim result == 0 or bay.quickest_trip_ms() + 500 < trip_ms
+
+  var count = 0
+  for position in 1..game.hopper.line.size {
+    lands_in = game.hopper.ms_until_drop(position) + reaction_ms + bay.quickest_trip_ms()
+    if is_wanted_earlier(game, position) and lands_in < trip_ms { count += 1 }
+  }
+
+  count
+}
+
+// Whether a bead that's wanted earlier than the next one has yet to drop.
+pub fn awaits_earlier_bead(game: Game) -> Bool {
+  for position in game.hopper.in_tray..game.hopper.line.size {
+    if is_wanted_earlier(game, position) { return true }
+  }
+
+  false
+}
+
+// Whether the bead at `position` in the hopper's line is wanted earlier than the next one, on the
+// same necklace. Beads of one kind take their places in the order they drop, so those ahead of it
+// have to leave it an earlier place, and those behind it have to account for the later ones.
+fn is_wanted_earlier(game: Game, position: Int) -> Bool {
+  wanted = wanted_place(game) else return false
+  line = game.hopper.line
+  (next, bead) = (line[0], line[position])
+  bay = game.bay(next.family)
+  Necklace { pattern, threaded, .. } = bay.necklace
+  var earlier_places = 0
+  for place in threaded.size..wanted {
+    is_seen_to = bay.riders.get(place - threaded.size)?.bead == bead
+    if pattern[place] == bead and not is_seen_to { earlier_places += 1 }
+  }
+
+  later_places = pattern[wanted..game.dealt_count(next.family)].count(other => other == bead)
+  bead != next
+    and line[..position].count(other => other == bead) < earlier_places
+    and line[position + 1..].count(other => other == bead) >= later_places
 }
 
 // How many sliding beads would lose a right place, if another landed in `place` and pushed them on.
