@@ -205,6 +205,43 @@ test "where a stray has left two beads for one place, the first to drop has it" 
   expect verdicts(staged_game(0, [(:leaf, 1000)], [:butterfly, :leaf], []))[0] == none_slow_enough
 }
 
+const buy_time = "It has come early, so buy it time on a slow slide."
+const hold_early_bead = "It has come early. Hold this bead a moment."
+const cannot_buy_time = "It has come early. None of these slides is slow enough."
+const overtake = "It has to overtake, so give it a quicker slide."
+const cannot_overtake = "It has to overtake. None of these slides is quick enough now."
+
+test "the advice is to buy time only once some slide would" {
+  var game = waiting_for_a_leaf([:flower])
+  expect on_next_bead(game).detail == hold_early_bead
+  _ = game.advance(500)
+  expect on_next_bead(game).detail == buy_time
+  expect on_next_bead(waiting_for_a_leaf([:flower, :butterfly, :heart])).detail == cannot_buy_time
+}
+
+test "the advice is to overtake only while some slide is quick enough" {
+  in_time = staged_game(0, [(:flower, 3600)], [:leaf], [])
+  expect said_of(in_time, :copper).mood == :good and on_next_bead(in_time).detail == overtake
+  expect on_next_bead(staged_game(0, [(:flower, 2000)], [:leaf], [])).detail == cannot_overtake
+}
+
+test "a bead that's too late isn't sent to a red slide when another would do" {
+  var game = staged_game(0, [(:leaf, 4500), (:butterfly, 6000)], [:flower], [])
+  bend_to(edit game, :copper, 18, 5009)
+  expect verdicts(game) == [
+    (Mood.bad, "That's too late. Slide 9 is quick enough."),
+    try_slide(game, :copper),
+    (Mood.good, "That's just where a flower goes."),
+  ]
+}
+
+test "the opening advice stays, however the slides are bent" {
+  var game = Game(:gentle, 1)
+  bend_to(edit game, :silver, 44, 4177)
+  bend_to(edit game, :copper, 54, 4009)
+  expect on_next_bead(game).detail.starts_with("Drag it onto the shallow silver slide")
+}
+
 // How long each bead that's wanted earlier than the front one takes to drop, found by running the
 // hopper. Each kind's beads share out the last places that were dealt for it, in the order they
 // drop.

@@ -1,5 +1,7 @@
 import test_tabs { BrowserTab, becomes_true, css, open_tab, wait }
-import ./reading { beads_in, flick, flick_onto, lit_bay, pattern, place_of, threaded, tray }
+import ./reading {
+  beads_in, coaching, flick, flick_onto, lit_bay, pattern, place_of, threaded, tray,
+}
 
 with test_tabs
 
@@ -187,4 +189,25 @@ test "on a phone the bays are stacked, and a finger can bend and flick" {
   expect tab.texts(css(".meadow .gold .trip")) == ["3.3 s"]
   tab.tap("Flick onto slide 8")
   expect tab.count(css(".meadow .rider")) == 1
+}
+
+test "with nothing pointed at, the advice follows the clock" {
+  tab = open_tab("/")
+  first = Int(lit_bay(tab)) * 3 + 1
+  tab.press("{first}")
+  wait(3500ms)
+  expect coaching(tab)[1] == "It has to overtake, so give it a quicker slide."
+  wait(400ms)
+  expect coaching(tab)[1] == "It has to overtake. None of these slides is quick enough now."
+}
+
+test "an early bead is to be held until the dial is under way, and then to be given time" {
+  tab = open_tab("/")
+  first = Int(lit_bay(tab)) * 3 + 1
+  tab.press("{first}")
+  tab.press("{first + 2}")
+  wait(3700ms)
+  expect coaching(tab)[1] == "It has come early. Hold this bead a moment."
+  wait(500ms)
+  expect coaching(tab)[1] == "It has come early, so buy it time on a slow slide."
 }
