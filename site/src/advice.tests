@@ -334,3 +334,44 @@ test "all through a game, an early bead gets the promise or the remedy that a pl
     }
   }
 }
+
+test "all through a game, the advice for nothing pointed at is some that a slide can follow" (
+  seed: u16,
+) {
+  set_time_limit(120s)
+  for game in moments_of_play(seed, each(0.0, 0.1)).filter(moment => moment.has_begun()) {
+    wanted = wanted_place(game) else continue
+    waits = waits_for_earlier_beads(game, wanted)
+    bay = game.bay(game.hopper.line[0].family)
+    last_in_line = bay.necklace.threaded.size + bay.riders.size
+    expected = if wanted == last_in_line {
+      "Point at a slide to see where it would land."
+    } else if wanted < last_in_line {
+      is_too_late = verdicts(game).all(((_, words)) => words.starts_with("That's too late."))
+      if is_too_late { cannot_overtake } else { overtake }
+    } else if workable_lane(game, waits) is not none {
+      buy_time
+    } else if is_to_be_held(game, waits) {
+      hold_early_bead
+    } else {
+      cannot_buy_time
+    }
+
+    expect on_next_bead(game).detail == expected
+  }
+}
+
+test "all through a game, a late bead is sent to a red slide only if all three are red" (
+  seed: u16,
+) {
+  set_time_limit(120s)
+  for game in moments_of_play(seed, each(0.0, 0.1)) {
+    said = verdicts(game)
+    for lane, (mood, words) in said {
+      number = Int(game.hopper.line[0].family) * 3 + lane + 1
+      if not said.has((Mood.bad, "That's too late. Slide {number} is quick enough.")) { continue }
+      expect not words.starts_with("That's too late.")
+      expect mood != :bad or said.all(((other, _)) => other == :bad)
+    }
+  }
+}
