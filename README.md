@@ -51,6 +51,11 @@ off the necklace's end.
 - **Red for an early bead** says that it's too early, and gives the first remedy that applies. It
   names a slide of that bay that's green or has the promise. Or it says to hold the bead, if one
   that's wanted earlier has yet to drop and the tray isn't red. Or it says that none is slow enough.
+- **Red for a late bead** names a slide that isn't too late, and prefers one that isn't red. Or it
+  says that none is quick enough.
+- **With nothing pointed at,** the words ask for a quicker slide unless all three are too late, and
+  then say that none is quick enough. They say to buy a bead time only if some slide is green or has
+  the promise, and otherwise to hold it or that none is slow enough. The opening advice is fixed.
 
 The promise assumes no more bending, and says nothing of the passing beads' order among themselves.
 It also assumes that they can be flicked, which they can't if the ninth necklace shuts the hopper
@@ -94,8 +99,8 @@ that are drawn.
 exactly when the rule above allows it, with drop times that follow the hopper's beats, and is
 otherwise too early. It's proved that sending that many beads past it puts it in a place that wants
 it, and that the bay has a slide that's over half a second quicker. Which place a bead is meant for,
-and so which beads are wanted earlier, is only tested, as is the choice of remedy. Whole games are
-compared with a plain model for those.
+and so which beads are wanted earlier, is only tested. So are the choice of remedy and the words
+with nothing pointed at. Whole games are compared with a plain model for those.
 
 **Beads are threaded in the order they arrive.** It's proved that each bay's beads are in order of
 landing time, from one necklace to the next. It's proved that a flicked bead lines up behind any

@@ -10,6 +10,7 @@ pub type Mood = calm | good | hopeful | bad
 pub data Advice { headline: Text, detail: Text, mood: Mood = :calm }
 
 const spare_detail = "A mistake left it no place. Send it anyway, to keep the rest in step."
+const none_is_quick_enough = "None of these slides is quick enough now."
 
 pub fn on_next_bead(game: Game) -> Advice {
   if game.is_shut() {
@@ -35,9 +36,17 @@ pub fn on_next_bead(game: Game) -> Advice {
   detail = if not game.has_begun() {
     "Drag it onto the shallow silver slide in the lit bay. Then send the {game.hopper.line[1].name} down the copper swoop to overtake it."
   } else if place > last_in_line {
-    "It has come early, so buy it time on a slow slide."
+    if slide_where(game, bead.family, is_workable) is none {
+      "It has come early. {remedy_for_early(game, bead.family)}"
+    } else {
+      "It has come early, so buy it time on a slow slide."
+    }
   } else if place < last_in_line {
-    "It has to overtake, so give it a quicker slide."
+    if slide_where(game, bead.family, is_in_time) is none {
+      "It has to overtake. {none_is_quick_enough}"
+    } else {
+      "It has to overtake, so give it a quicker slide."
+    }
   } else {
     "Point at a slide to see where it would land."
   }
@@ -57,7 +66,7 @@ pub fn on_preview(game: Game, seen: Outlook) -> Advice {
     :unsettled => "A {seen.bead.name} goes there, but a bead ahead of it is out of place."
     :early(count) => "It comes right if you send {count.with_noun("bead")} past it."
     :too_early => "That's too early. {remedy_for_early(game, seen.slide.family)}"
-    :late => "That's too late. {remedy(game, seen)}"
+    :late => "That's too late. {remedy_for_late(game, seen.slide.family)}"
     :spare => spare_detail
     // The pointer is often just resting in the last bead's bay, so lead with where to go.
     :astray => return Advice {
@@ -66,7 +75,7 @@ pub fn on_preview(game: Game, seen: Outlook) -> Advice {
     }
   }
 
-  Advice { headline: "{passing} {landing}.", detail, mood: mood_of(seen) }
+  Advice { headline: "{passing} {landing}.", detail, mood: mood_of(seen.fit) }
 }
 
 // The first of a bay's slides where the next bead's fit passes `is_suitable`.
@@ -81,6 +90,8 @@ fn slide_where(game: Game, family: Family, is_suitable: fn(Fit) -> Bool) -> Slid
 
 fn is_workable(fit: Fit) -> Bool { fit is :right | :early(_) }
 
+fn is_in_time(fit: Fit) -> Bool { fit != :late }
+
 fn remedy_for_early(game: Game, family: Family) -> Text {
   if slide_where(game, family, is_workable) is some(slide) {
     "Try slide {slide.number()}, the {slide.lane.name} one."
@@ -91,15 +102,12 @@ fn remedy_for_early(game: Game, family: Family) -> Text {
   }
 }
 
-fn remedy(game: Game, late: Outlook) -> Text {
-  for lane in Lane.all {
-    slide = SlideId { ..late.slide, lane }
-    if outlook_for(game, slide)?.fit != Fit.late {
-      return "Slide {slide.number()} is quick enough."
-    }
-  }
-
-  "None of these slides is quick enough now."
+// A slide that's quick enough may be too quick, so one that isn't red comes first.
+fn remedy_for_late(game: Game, family: Family) -> Text {
+  slide = slide_where(game, family, fit => mood_of(fit) != :bad)
+    else slide_where(game, family, is_in_time)
+    else return none_is_quick_enough
+  "Slide {slide.number()} is quick enough."
 }
 
 pub fn on_bending(game: Game, slide: SlideId, is_refused: Bool) -> Advice {
@@ -123,8 +131,8 @@ pub fn on_bending(game: Game, slide: SlideId, is_refused: Bool) -> Advice {
   }
 }
 
-pub fn mood_of(seen: Outlook) -> Mood {
-  match seen.fit {
+pub fn mood_of(fit: Fit) -> Mood {
+  match fit {
     :right => :good
     :displacing(_) | :unsettled | :early(_) => :hopeful
     :too_early | :late | :spare | :astray => :bad

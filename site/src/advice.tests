@@ -23,6 +23,8 @@ test "the advice asks for an overtake only when there's a bead to pass" {
   expect game.flick(SlideId { family: game.hopper.line[0].family, lane: :copper })
   expect on_next_bead(game).headline == "The tray is empty."
   _ = game.advance(3600)
+  expect on_next_bead(game).detail == "It has come early. Hold this bead a moment."
+  _ = game.advance(500)
   expect on_next_bead(game).detail == "It has come early, so buy it time on a slow slide."
 }
 

@@ -40,7 +40,7 @@ pub view Arrivals(track: Bay, now: Int, aimed: Outlook?) {
     />
   }
   if aimed is some(seen) {
-    <g class="proposed {mood_of(seen).name}">
+    <g class="proposed {mood_of(seen.fit).name}">
       <Arrival strung={track.necklace} place={seen.place} kind={seen.bead} ms={seen.trip_ms}/>
     </g>
   }
