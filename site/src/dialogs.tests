@@ -91,3 +91,10 @@ test "the rules open at their beginning, with their button in sight" {
     expect frame.y <= box.y and box.y + box.height <= frame.y + frame.height
   }
 }
+
+test "the rules say that the hopper shuts at nine necklaces, and that sliding beads still count" {
+  tab = open_tab("/")
+  tab.click("How to play")
+  expect tab.texts(css(".rules dd")).last()
+    == "A right bead earns 10, and 5 more for each bead that it overtook. A flawless necklace adds 50. The hopper shuts when 9 are hanging, and beads that are still sliding land and count."
+}
