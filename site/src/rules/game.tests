@@ -74,6 +74,36 @@ test "the game still ends if every bead is sent to one bay" {
   expect game.is_over()
 }
 
+test "the ninth necklace shuts the hopper, and sliding beads still score and can finish a tenth" {
+  set_time_limit(120s)
+  var most_hung = 0
+  for seed in 0..10 {
+    var game = Game(:frantic, seed)
+    while game.rail.size < 9 {
+      if game.next_bead() is some(bead) {
+        expect game.flick(SlideId { family: bead.family, lane: :silver })
+      }
+
+      _ = game.advance(100)
+    }
+
+    (sliding, score) = (game.bays.sum(bay => bay.riders.size), game.score())
+    expect game.next_bead() is none and game.is_over() == (sliding == 0)
+    var landings = 0, earned = 0
+    for happened in game.advance(15_400) {
+      :landed(strung) = happened else panic("the hopper is shut")
+      landings += 1
+      earned += strung.points_at(strung.threaded.size - 1)
+      if strung.is_flawless() { earned += 50 }
+    }
+
+    expect game.is_over() and landings == sliding and game.score() == score + earned
+    most_hung = max(most_hung, game.rail.size)
+  }
+
+  expect most_hung >= 10
+}
+
 test "handfuls don't go to the same bay twice running" (seed: u16) {
   families = Game(:gentle, seed).hopper.line.map(bead => bead.family)
   expect families.size == 10
