@@ -28,7 +28,8 @@ Chromium.
 - **Keep up.** The tray holds three beads, and a fourth spills the front one onto a gold slide. The
   tray turns red a beat before that.
 - A right bead earns 10, and 5 more for each bead that it overtook. A flawless necklace adds 50.
-  The hopper shuts when nine necklaces hang, and beads that are still sliding get to land.
+  The hopper shuts when nine necklaces hang. Beads that are still sliding land and count, so more
+  than nine can hang in the end.
 
 Nothing moves until the first flick. P pauses, and so does leaving the window while the hopper is
 open. The browser keeps your best score at each of the three paces, but not a game in progress.

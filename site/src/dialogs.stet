@@ -57,7 +57,7 @@ view Help() {
       </dd>
       <dt>"Score"</dt>
       <dd>
-        "A right bead earns {points_per_bead}, and {points_per_overtake} more for each bead that it overtook. A flawless necklace adds {flawless_bonus}. The game ends when {hooks} are hanging."
+        "A right bead earns {points_per_bead}, and {points_per_overtake} more for each bead that it overtook. A flawless necklace adds {flawless_bonus}. The hopper shuts when {hooks} are hanging, and beads that are still sliding land and count."
       </dd>
     </dl>
     <footer class="pinned">
