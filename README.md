@@ -10,14 +10,6 @@ Chromium.
     stet prove
     stet release        # writes the site to site/dist
 
-## Questions for the owner
-
-- **Should the hopper ever run out?** It deals only for the three necklaces on show, so it can miss
-  a beat or more while their last beads slide. Scripted players met that in up to one frantic game
-  in four. Dealing ahead would keep the beat, but for a necklace whose pattern can't be seen yet.
-- **Should more be kept?** A new game resets the slides that you bent. A score counts only
-  once the last bead lands, so it's lost if you leave in the few seconds after the rail fills.
-
 ## How to play
 
 - **Flick** the front bead onto a slide in the lit bay. Drag it there, click the slide, or press 1
@@ -33,6 +25,10 @@ Chromium.
 
 Nothing moves until the first flick. P pauses, and so does leaving the window while the hopper is
 open. The browser keeps your best score at each of the three paces, but not a game in progress.
+
+The hopper deals only for the three necklaces on show, so it may run out, and miss a beat or more
+while their last beads slide. A new game resets the slides that you bent. A score counts once the
+last bead lands, so it isn't kept if you leave before that.
 
 ## What the preview promises
 
