@@ -58,6 +58,9 @@ The promise assumes no more bending, and says nothing of the passing beads' orde
 It also assumes that they can be flicked, which they can't if the ninth necklace shuts the hopper
 first.
 
+After a bead goes to the wrong bay, two beads of a kind can be left for one earlier place. Only the
+first to drop counts toward a rescue, and neither does if a sliding bead is set to fill that place.
+
 ## What the brief left open
 
 - Each necklace has its own three slides and its own three kinds of bead. Any bead can go down any
@@ -87,17 +90,18 @@ the other beads and bays alone. It's proved that the bead stays there until that
 and is then threaded in that bay, however the time is cut into frames. It's proved that the preview
 calls a bead right exactly when the necklace on show wants it in that place, wants the beads that
 are sliding ahead of it in theirs, and none would be displaced. It's proved that a right place which
-would displace beads is reported as that, with their number. It's proved that the place which a bead is said to be wanted in is empty and has that bead in its pattern, and
-that some place is named whenever the next free one wants it. The rest of the advice is only tested.
-So are the page's words, tags and strobes, which are read back for all nine slides against the wires
-that are drawn.
+would displace beads is reported as that, with their number. It's proved that the place which a bead
+is said to be wanted in is empty and has that bead in its pattern, and that some place is named
+whenever the next free one wants it. The other verdicts, apart from the rescue below, are only
+tested. So are the page's colors, words, tags and strobes. Its times and strobes are read back for
+all nine slides against the wires that are drawn.
 
-**A rescue is promised only when it's in reach.** It's proved that an early bead has the promise
-exactly when the rule above allows it, with drop times that follow the hopper's beats, and is
-otherwise too early. It's proved that sending that many beads past it puts it in a place that wants
-it, and that the bay has a slide that's over half a second quicker. Which place a bead is meant for,
-and so which beads are wanted earlier, is only tested. So are the choice of remedy and the words
-with nothing pointed at. Whole games are compared with a plain model for those.
+**A rescue is promised only when it's in reach.** Which of its kind's places a bead is meant for, and
+so which beads are wanted earlier, is only tested. Given those, it's proved that an early bead has
+the promise exactly when the rule above allows it, with drop times that follow the hopper's beats,
+and is otherwise too early. It's proved that the place N further on wants the bead, and that the bay
+has a slide that's over half a second quicker. The choice of remedy and the words with nothing
+pointed at are only tested, against a plain model through whole generated games.
 
 **Beads are threaded in the order they arrive.** It's proved that each bay's beads are in order of
 landing time, from one necklace to the next. It's proved that a flicked bead lines up behind any
