@@ -61,6 +61,35 @@ first.
 After a bead goes to the wrong bay, two beads of a kind can be left for one earlier place. Only the
 first to drop counts toward a rescue, and neither does if a sliding bead is set to fill that place.
 
+## Puzzles
+
+"Puzzles", beside the paces, leads to nine untimed puzzles, and "Hopper game" leads back. The hooks
+on the rail choose among them. Each has one bay, a necklace, an order in which its beads leave, a
+steady beat and a par, which site/src/rules/puzzle.stet lists. Every par can be made, and no puzzle
+can be solved without bending. The hopper game has its own slides, rail and best scores.
+
+- **Plan.** Give each bead a slide, and bend the slides. At first every bead has gold, and nothing
+  is bent. A *fixed* slide can't be bent, and a *closed* one can't be bent or used. "Hint" gives each
+  bead the slide that it has in a plan which makes par, and bends nothing. "Start over" restores the
+  first plan, and leaves the hook and the best time.
+- **The forecast** shows over each place the bead that would land there, when, and whether that's
+  right. Its words give the finishing time, the first wrong place, and how much later than that
+  place's bead the next one of the wanted kind lands. That's 0.00 s if it loses a dead heat. These
+  times are rounded up to a hundredth of a second, and so are the slides' and the best.
+- **Run** flicks the first bead at time 0, and another on each beat. The hop, dead heats and pausing
+  are as in the hopper game, but nothing spills or scores, and the number keys do nothing. The plan
+  can't change until the run is stopped or its result is closed. "Stop", or leaving the puzzle,
+  before the last bead lands records nothing.
+- A run **solves** the puzzle if its necklace is flawless, and **makes par** if it also finishes at
+  or under par, to the millisecond. A forecast earns nothing.
+- **A hook** shows the puzzle's last finished run until one solves it. From then on it shows the
+  solved necklace, with a mark once par is made.
+
+The browser keeps each puzzle's plan, hook and best solving time. A kept plan that's damaged or
+breaks a rule gives way to the first plan, and a damaged hook to an empty one. Neither affects the
+other, or another puzzle. Tabs share their hooks and best times, and a puzzle opens with the plan
+that any of them changed last. A reload opens the hopper game.
+
 ## What the brief left open
 
 - Each necklace has its own three slides and its own three kinds of bead. Any bead can go down any
