@@ -44,7 +44,7 @@ pub fn Bay.new(family: Family, edit rng: Rng) -> Bay {
   }
 }
 
-fn first_slide(lane: Lane) -> Slide {
+pub fn first_slide(lane: Lane) -> Slide {
   Slide.along(lane.first_shape) else panic("a slide's first shape strands beads")
 }
 
