@@ -32,6 +32,13 @@ pub fn Necklace.new(family: Family, level: Size, edit rng: Rng) -> Necklace {
   Necklace { family, level, pattern: List.filled_by(length, i => beads[motif[i % motif.size]]) }
 }
 
+// A necklace with a set pattern, and nothing on its thread yet.
+pub fn Necklace.with_pattern(family: Family, take pattern: List<Bead>) -> Necklace {
+  require pattern.size > 0
+
+  Necklace { family, level: 0, pattern }
+}
+
 pub fn Necklace.is_finished(self) -> Bool { @threaded.size == @pattern.size }
 
 // A bead takes the next place whether it belongs there or not.
