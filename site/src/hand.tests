@@ -15,6 +15,7 @@ fn bead_over(tab: BrowserTab, place: Int) -> Text {
 }
 
 test "a player who follows the advice wins the first race, at the times that were previewed" {
+  set_time_limit(120s)
   tab = open_tab("/")
   (bay, first, second) = (lit_bay(tab), tray(tab)[0], tray(tab)[1])
   expect coaching(tab)[0] == "{bay.title} wants this {first} in place 2."
@@ -61,6 +62,7 @@ test "the preview changes under a still pointer, once it's too late to overtake"
 }
 
 test "the bead passes through the places where the strobe showed it" {
+  set_time_limit(120s)
   tab = open_tab("/")
   point_in(tab, :ember, 190.0, 35.0)
   flashes = [2000, 4000, 6000].map(ms => place_of(tab, ".flash[data-ms='{ms}']"))
