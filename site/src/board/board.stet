@@ -2,21 +2,21 @@
 import ../hand
 import ../rules/bay { Lane }
 import ../rules/bead { Family }
-import ../rules/curve { Handle }
+import ../rules/curve { Curve, Handle }
 import ../rules/game { SlideId }
 import ../rules/outlook { Outlook, wanted_place }
 import ../rules/point { Point }
 import ../session
 import ./beads { GlassBead, Gloss }
 import ./drawing { move_to, pair, path_of }
-import ./handles { HandleView }
+import ./handles { GameHandle }
 import ./hopper_view { HopperView }
 import ./layout { Grip }
 import ./necklace_view { NecklaceView }
 import ./preview { Arrivals, Strobe }
 import ./rail { Rail }
 import ./screen
-import ./slides { Riders, SlideButton, Wire }
+import ./slides { GameWire, Riders, SlideButton }
 
 // An event gives pixels on the screen, and the board may be drawn at any size.
 fn place_of(event: PointerEvent) -> Point {
@@ -24,7 +24,7 @@ fn place_of(event: PointerEvent) -> Point {
 }
 
 // Any other press may open a menu, which would swallow the release.
-fn is_plain_press(event: PointerEvent) -> Bool { event.button == 0 and not event.ctrl }
+pub fn is_plain_press(event: PointerEvent) -> Bool { event.button == 0 and not event.ctrl }
 
 pub view Board() {
   <svg
@@ -74,35 +74,41 @@ view BayView(family: Family) {
     role="group"
     aria-label={family.title}
   >
-    <rect
-      class="cushion"
-      transform={move_to(screen.plan.cushion_corner)}
-      width={screen.plan.cushion_size.x}
-      height={screen.plan.cushion_size.y}
-      rx="24"
-    />
+    <Cushion corner={screen.plan.cushion_corner} size={screen.plan.cushion_size}/>
     <text class="bay-name" x="-12" y="186">{family.title}</text>
     <NecklaceView key={@strung.level} strung={@strung} wanted={@wanted} now={session.current.now}/>
     for lane in Lane.all {
       id = SlideId { family, lane }
       corner = screen.plan.button(id).minus(screen.plan.bay(family))
-      <Wire id={id}/>
+      <GameWire id={id}/>
       <g transform="{move_to(corner)} scale({screen.plan.button_scale})"><SlideButton id={id}/></g>
     }
-    <circle class="stud" r="7" transform={move_to(curve.start)}/>
-    <circle class="stud" r="7" transform={move_to(curve.finish)}/>
+    <Studs/>
     if @aimed is some(seen) {
       <Strobe ride={session.current.slide(seen.slide)} kind={seen.bead}/>
     }
     if hand.gripped is some(grip) and grip.slide.family == family {
       <Strobe ride={session.current.slide(grip.slide)} kind={none}/>
-      if hand.refused is some(shape) { <path class="refused" d={path_of(shape)}/> }
+      if hand.refused is some(shape) { <RefusedShape shape={shape}/> }
     }
     <Arrivals track={session.current.bay(family)} now={session.current.now} aimed={@aimed}/>
     for lane in Lane.all {
       for handle in Handle.all {
-        <HandleView grip={Grip { slide: SlideId { family, lane }, handle }}/>
+        <GameHandle grip={Grip { slide: SlideId { family, lane }, handle }}/>
       }
     }
   </g>
+}
+
+pub view Cushion(corner: Point, size: Point) {
+  <rect class="cushion" transform={move_to(corner)} width={size.x} height={size.y} rx="24"/>
+}
+
+pub view Studs() {
+  <circle class="stud" r="7" transform={move_to(curve.start)}/>
+  <circle class="stud" r="7" transform={move_to(curve.finish)}/>
+}
+
+pub view RefusedShape(shape: Curve) {
+  <path class="refused" d={path_of(shape)}/>
 }

@@ -36,17 +36,22 @@ pub view Arrivals(track: Bay, now: Int, aimed: Outlook?) {
       strung={track.necklace}
       place={@first_place + turn + (if is_overtaken { 1 } else { 0 })}
       kind={rider.bead}
-      ms={rider.lands_at - now}
+      time={seconds(rider.lands_at - now)}
     />
   }
   if aimed is some(seen) {
     <g class="proposed {mood_of(seen.fit).name}">
-      <Arrival strung={track.necklace} place={seen.place} kind={seen.bead} ms={seen.trip_ms}/>
+      <Arrival
+        strung={track.necklace}
+        place={seen.place}
+        kind={seen.bead}
+        time={seconds(seen.trip_ms)}
+      />
     </g>
   }
 }
 
-view Arrival(strung: Necklace, place: Int, kind: Bead, ms: Int) {
+pub view Arrival(strung: Necklace, place: Int, kind: Bead, time: Str) {
   // A bead that's past the end is bound for the next necklace, which isn't drawn yet.
   if strung.pattern.get(place) is some(wanted) {
     <g
@@ -57,7 +62,7 @@ view Arrival(strung: Necklace, place: Int, kind: Bead, ms: Int) {
     >
       <path d="M-11-68H11Q18-68 18-61V-32Q18-25 11-25H5L0-20-5-25H-11Q-18-25-18-32V-61Q-18-68-11-68Z"/>
       <g transform="translate(0 -39) scale(0.62)"><GlassBead kind={kind}/></g>
-      <text y="-54">{seconds(ms)}</text>
+      <text y="-54">{time}</text>
     </g>
   }
 }

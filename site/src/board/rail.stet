@@ -25,7 +25,7 @@ pub view Rail(finished: [Necklace], now: Int, plan: Layout) {
     for index in 0..@count {
       hook = Point(plan.width * (F64(index) + 0.5) / F64(@count), rail_y)
       <g data-hook={index} transform="{move_to(hook)} scale({plan.rail_scale})">
-        <circle class="hook" cy="3" r="6"/>
+        <Ring/>
         if finished.get(index) is some(hung) {
           <Hanging
             hung={hung}
@@ -33,11 +33,19 @@ pub view Rail(finished: [Necklace], now: Int, plan: Layout) {
             age_ms={age_of(hung, now)}
           />
         } else {
-          <path class="vacancy" d={loop_path}/>
+          <Vacancy/>
         }
       </g>
     }
   </g>
+}
+
+pub view Ring() {
+  <circle class="hook" cy="3" r="6"/>
+}
+
+pub view Vacancy() {
+  <path class="vacancy" d={loop_path}/>
 }
 
 // This stops growing once the necklace is at rest, so that it isn't drawn again on every frame.

@@ -1,9 +1,11 @@
 // A bay's slides, the buttons that flick onto them, and the beads that ride them.
 import ../hand
-import ../rules/bay { Bay, Rider, hop_ms }
-import ../rules/curve
+import ../rules/bay { Bay, Lane, hop_ms }
+import ../rules/bead { Bead }
+import ../rules/curve { Curve }
 import ../rules/game { SlideId }
 import ../rules/point { Point }
+import ../rules/slide { Slide }
 import ../session
 import ./beads { GlassBead }
 import ./drawing { move_to, path_of, progress, seconds }
@@ -11,16 +13,21 @@ import ./layout { button_height, button_width }
 
 const hop_height = 50.0
 
-pub view Wire(id: SlideId) {
+pub view GameWire(id: SlideId) {
   live shape = session.current.slide(id).shape
-  live path = path_of(@shape)
 
   // The slide that the opening advice speaks of glows until the game begins.
   live is_suggested = not session.current.has_begun()
     and id.lane == :silver
     and session.current.next_bead()?.family == id.family
 
-  <g class="slide {id.lane.name}" class.aimed={hand.aim == id} class.suggested={@is_suggested}>
+  <Wire lane={id.lane} shape={@shape} is_aimed={hand.aim == id} is_suggested={@is_suggested}/>
+}
+
+pub view Wire(lane: Lane, shape: Curve, is_aimed: Bool = false, is_suggested: Bool = false) {
+  live path = path_of(shape)
+
+  <g class="slide {lane.name}" class.aimed={is_aimed} class.suggested={is_suggested}>
     <path class="halo" d={@path}/>
     <path class="shadow" d={@path} transform="translate(0 5)"/>
     <path class="wire" d={@path}/>
@@ -70,15 +77,18 @@ pub view SlideButton(id: SlideId) {
 // `tray` is where a bead hops from, as seen from this bay.
 pub view Riders(track: Bay, now: Int, tray: Point) {
   for turn, rider in track.riders key turn {
-    <g class="rider" data-turn={turn} transform={move_to(place_of(rider, track, now, tray))}>
-      <GlassBead kind={rider.bead}/>
-    </g>
+    place = place_on(track.slide(rider.lane), now - rider.flicked_at, tray)
+    <RidingBead kind={rider.bead} turn={turn} place={place}/>
   }
 }
 
-fn place_of(rider: Rider, track: Bay, now: Int, tray: Point) -> Point {
-  elapsed = now - rider.flicked_at
-  if elapsed >= hop_ms { return track.slide(rider.lane).place_after(elapsed - hop_ms) }
+pub view RidingBead(kind: Bead, turn: Int, place: Point) {
+  <g class="rider" data-turn={turn} transform={move_to(place)}><GlassBead kind={kind}/></g>
+}
+
+// Where a bead is, `elapsed` milliseconds after it was flicked from `tray`.
+pub fn place_on(ride: Slide, elapsed: Int, tray: Point) -> Point {
+  if elapsed >= hop_ms { return ride.place_after(elapsed - hop_ms) }
 
   share = progress(elapsed, hop_ms)
   tray.toward(curve.start, share).minus(Point(0.0, hop_height * 4.0 * share * (1.0 - share)))
