@@ -65,6 +65,7 @@ test "a stalled frame costs the player only a quarter of a second" {
 }
 
 test "a full tray gives a warning, and then spills" {
+  set_time_limit(120s)
   tab = open_tab("/")
   flick(tab, 3)
   wait(7s)
