@@ -21,6 +21,7 @@ dd { margin: 0; font-size: 1.3rem; font-weight: 700; font-variant-numeric: tabul
 }
 
 .tools { display: flex }
+.back { flex: none; color: var(--cream); background: var(--velvet) }
 
 .tall .stage { align-self: start; width: min(100%, max((100dvh - 7.25rem) * 740 / 1380, 16rem)) }
 
@@ -28,6 +29,7 @@ dd { margin: 0; font-size: 1.3rem; font-weight: 700; font-variant-numeric: tabul
   header { gap: 0.5rem; padding: 0.2rem 0.25rem 0.2rem 0.75rem }
   h1 { font-size: 1rem; line-height: 1.1 }
   dl .rate { display: none }
+  .back { padding-inline: 0.5rem; font-size: 0.8rem }
 }
 
 @media (max-height: 30rem) {

@@ -6,6 +6,8 @@ import ./board/screen
 import ./coach { Coach }
 import ./dialogs { Dialogs }
 import ./keys
+import ./puzzles/puzzle_page { PuzzlePage }
+import ./puzzles/workshop
 import ./session
 import ./sound
 import ./welcome { Welcome }
@@ -16,7 +18,13 @@ view Page() {
   <main class="dark" class.tall={screen.is_tall} on.keydown={keys.press(event)}>
     <header>
       <h1>"Beads in the Right Order"</h1>
-      <Figures/>
+      if workshop.is_open {
+        <button class="back" on.click={workshop.leave()}>
+          <Icon name={icons.arrow_left}/>"Hopper game"
+        </button>
+      } else {
+        <Figures/>
+      }
       <div class="tools">
         <Tool label="Pause" icon={icons.pause} on.press={session.open(:pause)}/>
         <Tool
@@ -27,11 +35,15 @@ view Page() {
         <Tool label="How to play" icon={icons.circle_question_mark} on.press={session.open(:help)}/>
       </div>
     </header>
-    <div class="stage">
-      if not session.current.has_begun() { <Welcome/> }
-      <Board/>
-      <Coach/>
-    </div>
+    if workshop.is_open {
+      <PuzzlePage/>
+    } else {
+      <div class="stage">
+        if not session.current.has_begun() { <Welcome/> }
+        <Board/>
+        <Coach/>
+      </div>
+    }
     <Dialogs/>
     <Tooltips/>
   </main>

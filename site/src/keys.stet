@@ -1,5 +1,6 @@
 // The keyboard's shortcuts.
 import widgets/shortcuts { Command }
+import ./puzzles/workshop
 import ./rules/game { SlideId, all_slides }
 import ./session
 
@@ -24,7 +25,7 @@ pub fn press(key: KeyEvent) {
   // A key that's held a little too long mustn't empty the tray.
   if key.repeat { return }
   match @listener.press(key, commands) else return {
-    :flick(slide) => session.flick(slide)
+    :flick(slide) => if not workshop.is_open { session.flick(slide) }
     :open(dialog) => session.open(dialog)
   }
 }

@@ -18,7 +18,7 @@
 
 p { margin: 0; font-family: var(--font-heading); font-style: italic; line-height: 1.25 }
 .choice { display: flex; align-items: center; gap: 1rem; color: var(--brass); font-size: 0.95rem }
-.segmented { background: var(--velvet) }
+.segmented, .puzzles { background: var(--velvet) }
 button { color: var(--cream) }
 button[aria-pressed="true"] { color: var(--night); background: var(--brass) }
 

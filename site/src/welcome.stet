@@ -1,4 +1,5 @@
 import ./best
+import ./puzzles/workshop
 import ./rules/hopper { Pace }
 import ./session
 
@@ -16,6 +17,7 @@ pub view Welcome() {
           </button>
         }
       </div>
+      <button class="puzzles" on.click={workshop.enter()}>"Puzzles"</button>
       if best.score_at(@chosen) > 0 {
         <span id="best">"Best {best.score_at(@chosen).with_commas()}"</span>
       }

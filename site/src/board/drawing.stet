@@ -12,6 +12,9 @@ pub fn path_of(shape: Curve) -> Text {
 
 pub fn seconds(ms: Int) -> Text { "{(F64(ms) / 1000.0).to_fixed(1)} s" }
 
+// It's rounded up, so that a time which is over par never looks as if it were at par.
+pub fn hundredths(ms: Int) -> Text { (F64(ms.ceil_div(10)) / 100.0).to_fixed(2) }
+
 // How far along a movement of `length_ms` is, from 0 to 1.
 pub fn progress(elapsed_ms: Int, length_ms: Int) -> F64 {
   (F64(elapsed_ms) / F64(length_ms)).clamp(0.0, 1.0)

@@ -1,0 +1,89 @@
+// A puzzle's bay: the beads that wait, the slides, and the necklace with its forecast.
+import ../board/beads { GlassBead, Gloss, MistakeMark }
+import ../board/board { Cushion, Studs }
+import ../board/drawing { hundredths, move_to, pair, path_of }
+import ../board/necklace_view { NecklaceView }
+import ../board/preview { Arrival }
+import ../board/slides { Wire }
+import ../board/thread
+import ../rules/bay { Lane }
+import ../rules/forecast { departures, landings }
+import ../rules/necklace { Necklace }
+import ../rules/point { Point }
+import ../rules/puzzle { limit_on }
+import ./workshop
+
+// The picture is measured from the top of the slides.
+const corner: Point = Point(-34.0, -66.0)
+const size: Point = Point(408.0, 400.0)
+
+pub view PuzzleBay() {
+  live family = workshop.puzzle.family
+  live strung = workshop.current.necklace()
+
+  <svg
+    class="puzzle-bay {@family.name}"
+    viewBox="{pair(corner)} {pair(size)}"
+    role="group"
+    aria-label={@family.title}
+  >
+    <defs><Gloss/></defs>
+    <Cushion corner={corner} size={size}/>
+    <NecklaceView strung={@strung} wanted={none} now={0}/>
+    for lane in Lane.all { <PuzzleWire lane={lane}/> }
+    <Studs/>
+    <ForecastTags strung={@strung}/>
+    <WaitingBeads/>
+  </svg>
+}
+
+view PuzzleWire(lane: Lane) {
+  live shape = workshop.plan.slide(lane).shape
+
+  if limit_on(workshop.puzzle, lane) is some(limit) {
+    <g class="limited {limit.name} {lane.name}">
+      <g class="metal"><Wire lane={lane} shape={@shape}/></g>
+      <path class="bands" d={path_of(@shape)}/>
+      <g class="sign" transform={move_to(@shape.at(0.5))}>
+        <rect x="-25" y="-10" width="50" height="20" rx="5"/>
+        <text y="4.5">{limit.name}</text>
+      </g>
+    </g>
+  } else {
+    <Wire lane={lane} shape={@shape}/>
+  }
+}
+
+// Over each place is the bead that would land there, with its time, and a tick or a cross.
+view ForecastTags(strung: Necklace) {
+  live trips = landings(workshop.plan)
+
+  for place, trip in @trips key place {
+    time = hundredths(trip.lands_at)
+    is_right = strung.pattern[place] == trip.bead
+    verdict = if is_right { "right" } else { "wrong" }
+    <g
+      class="foretold"
+      data-place={place}
+      role="img"
+      aria-label="Place {place + 1} gets the {trip.bead.name} at {time} s, which is {verdict}"
+    >
+      <Arrival strung={strung} place={place} kind={trip.bead} time={time}/>
+      <g transform={move_to(thread.spot(place, @trips.size).plus(Point(-11.0, -63.0)))}>
+        if is_right { <path class="tick" d="M5.5-12L9.5-8 16.5-16"/> } else { <MistakeMark/> }
+      </g>
+    </g>
+  }
+}
+
+fn waiting_place(turn: Int) -> Point { Point(41.0 * F64(turn), -40.0) }
+
+// Each bead waits in a ring of its slide's metal.
+view WaitingBeads() {
+  for turn, trip in departures(workshop.plan) key turn {
+    <g class="queued {trip.lane.name}" data-turn={turn} transform={move_to(waiting_place(turn))}>
+      <circle r="18"/>
+      <g transform="scale(0.8)"><GlassBead kind={trip.bead}/></g>
+    </g>
+  }
+}

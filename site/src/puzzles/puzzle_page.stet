@@ -1,0 +1,47 @@
+// The screen for puzzles: the rail that chooses one, its bay, and the controls for its plan.
+import widgets/tabs
+import ../board/drawing { seconds }
+import ../rules/puzzle { Puzzle }
+import ./hooks { HookView }
+import ./puzzle_bay { PuzzleBay }
+import ./words
+import ./workshop
+
+pub view PuzzlePage() {
+  <div class="puzzle-page">
+    <tabs.Tabs
+      id="puzzles"
+      class="puzzle-rail"
+      aria-label="Puzzles"
+      items={Puzzle.all}
+      selected={workshop.puzzle}
+      on.select={workshop.choose(value)}
+    >
+      view label(puzzle) { <HookView puzzle={puzzle}/> }
+    </tabs.Tabs>
+    <tabs.Panel id="puzzles" class="bench">
+      <Heading puzzle={workshop.puzzle}/>
+      <div class="picture"><PuzzleBay key={workshop.puzzle}/></div>
+      <Forecast/>
+    </tabs.Panel>
+  </div>
+}
+
+view Heading(puzzle: Puzzle) {
+  <div class="heading">
+    <h2>"Puzzle {puzzle.number()}"</h2>
+    <dl>
+      <div><dt>"Beat"</dt><dd id="beat">{seconds(puzzle.beat_ms)}</dd></div>
+      <div><dt>"Par"</dt><dd id="par">{seconds(puzzle.par_ms)}</dd></div>
+    </dl>
+  </div>
+}
+
+view Forecast() {
+  live said = words.on_forecast(workshop.plan)
+
+  <p class="forecast {@said.mood.name}" role="status">
+    <strong>{@said.headline}</strong>
+    <span>{@said.detail}</span>
+  </p>
+}

@@ -1,0 +1,57 @@
+import test_tabs { css, open_tab, wait }
+import ../reading { attribute, pattern, tray }
+import ./playing { choose, forecast_words, foretold, open_puzzle, queued }
+
+with test_tabs
+
+test "case 1: puzzle 1 opens with its beat, its par and a forecast of two mistakes" {
+  tab = open_tab("/")
+  tab.click("Puzzles")
+  wait(10s)
+  expect tab.texts(css("h2, #beat, #par")) == ["Puzzle 1", "4.5 s", "8.2 s"]
+  expect queued(tab) == ["star", "heart"] and tab.count(css(".queued.gold")) == 2
+  expect pattern(tab, :ember) == ["heart", "star"] and foretold(tab) == ["star", "heart"]
+  expect tab.texts(css(".foretold")) == ["4.08", "8.58"]
+  expect tab.count(css(".foretold .mistake")) == 2 and tab.count(css(".tick, .threaded")) == 0
+  expect forecast_words(tab) == [
+    "It finishes at 8.58 s, over par.",
+    "The first mistake is in place 1, where the heart is 4.50 s too late.",
+  ]
+}
+
+test "any puzzle can be chosen, and shows only its own bay" {
+  tab = open_puzzle(9)
+  expect tab.texts(css("h2, #beat, #par")) == ["Puzzle 9", "1.0 s", "13.9 s"]
+  expect pattern(tab, :meadow).size == 9 and tab.count(css(".cushion")) == 1
+
+  // AABBC against ABCBA is right in places 1 and 4.
+  choose(tab, 5)
+  expect foretold(tab) == ["drop", "drop", "pearl", "pearl", "diamond"]
+  expect [0, 1, 2, 3, 4].filter(place => tab.count(css("[data-place='{place}'] .tick")) == 1)
+    == [0, 3]
+  expect forecast_words(tab) == [
+    "It finishes at 10.08 s, within par.",
+    "The first mistake is in place 2, where the pearl is 1.50 s too late.",
+  ]
+}
+
+test "fixed and closed slides have signs on them" {
+  tab = open_puzzle(2)
+  expect tab.texts(css(".silver .sign, .copper .sign")) == ["fixed", "closed"]
+  choose(tab, 3)
+  expect tab.count(css(".sign")) == 0
+}
+
+test "the hopper game waits as it was, and doesn't hear the number keys meanwhile" {
+  tab = open_tab("/")
+  tab.click("Brisk")
+  tab.press_in("Slide 2's upper handle", "down")
+  (line, times) = (tray(tab), tab.texts(css(".trip")))
+  tab.click("Puzzles")
+  expect attribute(tab, ".gold .wire", "d") == "M 0 0 C 110 50 220 100 330 150"
+  tab.press("1")
+  wait(10s)
+  tab.click("Hopper game")
+  expect tray(tab) == line and tab.texts(css(".trip")) == times
+  expect tab.attribute("Brisk", "aria-pressed") == "true"
+}
