@@ -1,6 +1,7 @@
 // Helpers that play a puzzle and read it back.
 import test_tabs { BrowserTab, css, open_tab }
 import ../reading { beads_in }
+import ../rules/bay { Lane }
 
 pub fn open_puzzle(number: Int) -> BrowserTab {
   tab = open_tab("/")
@@ -16,3 +17,28 @@ pub fn forecast_words(tab: BrowserTab) -> List<Text> { tab.texts(css(".forecast 
 pub fn foretold(tab: BrowserTab) -> List<Text> { beads_in(tab, ".foretold", "data-place") }
 
 pub fn queued(tab: BrowserTab) -> List<Text> { beads_in(tab, ".queued", "data-turn") }
+
+pub fn notice(tab: BrowserTab) -> Text { tab.texts(css(".notice"))[0] }
+
+pub fn choice(turn: Int, lane: Lane) -> Text {
+  css(".picker [data-turn='{turn}'] .{lane.name} input")
+}
+
+pub fn send(tab: BrowserTab, lanes: [Lane]) {
+  for turn, lane in lanes { tab.click(choice(turn, lane)) }
+}
+
+// Each bead's slide, on which the picker and the bead's ring have to agree.
+pub fn lanes_of(tab: BrowserTab) -> List<Lane> {
+  var lanes = List<Lane>()
+  for turn in 0..tab.count(css(".picker [data-turn]")) {
+    [lane] = Lane.all.filter(other => tab.is_checked(choice(turn, other)))
+      else panic("bead {turn} hasn't just one slide")
+    expect tab.count(css(".queued[data-turn='{turn}']:not(.{lane.name})")) == 0
+    lanes.push(lane)
+  }
+
+  lanes
+}
+
+pub fn trip_times(tab: BrowserTab) -> List<Text> { tab.texts(css(".picker .time")) }

@@ -42,6 +42,13 @@ p { margin: 0; font-size: clamp(0.8rem, 2.2dvh, 1rem); line-height: 1.25 }
 /* The words keep their height, so that nothing moves under the hand as they change. */
 .forecast span { min-height: 2.5em }
 
+.notice { color: var(--dim) }
+.refusal { color: var(--wrong); font-weight: 600 }
+
+.buttons { display: flex; align-self: start; gap: 0.5rem }
+.buttons button { flex: 1 }
+.buttons button:not(.primary) { color: var(--cream); background: var(--velvet) }
+
 :global(.tall) .bench { grid-template: none / minmax(0, 40rem); gap: 0.25rem }
 :global(.tall) .picture { grid-area: auto; justify-self: center; width: min(100%, max(100dvh - 24.5rem, 20rem)) }
 :global(.tall) h2 { font-size: 1.25rem }

@@ -3,6 +3,7 @@ import widgets/tabs
 import ../board/drawing { seconds }
 import ../rules/puzzle { Puzzle }
 import ./hooks { HookView }
+import ./picker { Picker }
 import ./puzzle_bay { PuzzleBay }
 import ./words
 import ./workshop
@@ -23,6 +24,11 @@ pub view PuzzlePage() {
       <Heading puzzle={workshop.puzzle}/>
       <div class="picture"><PuzzleBay key={workshop.puzzle}/></div>
       <Forecast/>
+      <p class="notice" class.refusal={workshop.notice.is_refusal()} role="status">
+        {workshop.notice.sentence()}
+      </p>
+      <Picker key={workshop.puzzle}/>
+      <Buttons/>
     </tabs.Panel>
   </div>
 }
@@ -44,4 +50,11 @@ view Forecast() {
     <strong>{@said.headline}</strong>
     <span>{@said.detail}</span>
   </p>
+}
+
+view Buttons() {
+  <div class="buttons">
+    <button on.click={_ = workshop.apply(:hint)}>"Hint"</button>
+    <button on.click={_ = workshop.apply(:start_over)}>"Start over"</button>
+  </div>
 }

@@ -1,8 +1,40 @@
 // What the page says of a puzzle.
 import ../advice { Advice }
 import ../board/drawing { hundredths }
+import ../rules/bay { Lane }
+import ../rules/bench { Refusal }
 import ../rules/forecast { Miss, finish_ms, first_miss }
-import ../rules/plan { Plan }
+import ../rules/plan { Change, Plan }
+import ../rules/puzzle { Limit }
+
+pub type Notice = usual | hinted | running | limited(Lane, Limit)
+
+pub fn notice_of(change: Change, refusal: Refusal?) -> Notice {
+  match (change, refusal) {
+    (_, some(:running)) => :running
+    (:send(_, lane) | :bend(lane, _), some(:limited(limit))) => :limited(lane, limit)
+    (:hint, _) => :hinted
+    else => :usual
+  }
+}
+
+pub fn Notice.sentence(self) -> Text {
+  match self {
+    :usual => "Give each bead a slide, and bend by the handles."
+    :hinted => "With these slides, some bending makes par."
+    :running => "The plan can't change during a run."
+    :limited(lane, :fixed) => "{title_of(lane)} is fixed, so it can't be bent."
+    :limited(lane, :closed) => "{title_of(lane)} is closed, so it can't be bent or used."
+  }
+}
+
+pub fn Notice.is_refusal(self) -> Bool { self is not :usual | :hinted }
+
+pub table title_of(lane: Lane) -> Str {
+  :silver => "Silver"
+  :gold   => "Gold"
+  :copper => "Copper"
+}
 
 pub fn on_forecast(plan: Plan) -> Advice {
   is_in_par = finish_ms(plan) <= plan.puzzle.par_ms

@@ -1,0 +1,46 @@
+import test_tabs { css }
+import ./playing {
+  choice, forecast_words, foretold, lanes_of, notice, open_puzzle, send, trip_times,
+}
+
+with test_tabs
+
+test "case 1: the forecast follows a change of slides" {
+  tab = open_puzzle(1)
+  expect lanes_of(tab) == [Lane.gold, :gold]
+  expect trip_times(tab) == ["7.08 s", "4.08 s", "3.29 s"]
+  expect tab.texts(css("[data-turn] .leaves")) == ["0.0", "4.5"]
+  send(tab, [:silver, :copper])
+  expect lanes_of(tab) == [Lane.silver, :copper] and tab.texts(css(".foretold")) == ["7.08", "7.79"]
+  expect forecast_words(tab) == [
+    "It finishes at 7.79 s, within par.",
+    "The first mistake is in place 1, where the heart is 0.71 s too late.",
+  ]
+}
+
+test "case 3: neither a click, a tap nor a key gives a bead the closed slide" {
+  tab = open_puzzle(2)
+  match each(0..3) {
+    0 => tab.click(choice(0, :copper))
+    1 => tab.tap(choice(0, :copper))
+    else => tab.press_in(choice(0, :gold), "down")
+  }
+
+  expect lanes_of(tab) == [Lane.gold, :gold, :gold]
+  expect notice(tab) == "Copper is closed, so it can't be bent or used."
+
+  tab.press_in(choice(0, :gold), "up")
+  expect lanes_of(tab) == [Lane.silver, :gold, :gold] and tab.count(css(".refusal")) == 0
+  expect forecast_words(tab)[1]
+    == "The first mistake is in place 1, where the heart is 0.30 s too late."
+}
+
+test "a hint sets each bead's slide, and starting over puts them back on gold" {
+  tab = open_puzzle(3)
+  tab.click("Hint")
+  expect lanes_of(tab) == [Lane.silver, :gold, :copper]
+  expect foretold(tab) == ["star", "heart", "hexagon"]
+  expect notice(tab) == "With these slides, some bending makes par."
+  tab.click("Start over")
+  expect lanes_of(tab) == [Lane.gold, :gold, :gold]
+}
