@@ -1,7 +1,10 @@
 // Helpers that play a puzzle and read it back.
 import test_tabs { BrowserTab, css, open_tab }
-import ../reading { beads_in }
+import ../board/drawing { path_of }
+import ../reading { attribute, beads_in, place_of }
 import ../rules/bay { Lane }
+import ../rules/curve { Curve, Handle }
+import ../rules/point { Point }
 
 pub fn open_puzzle(number: Int) -> BrowserTab {
   tab = open_tab("/")
@@ -42,3 +45,24 @@ pub fn lanes_of(tab: BrowserTab) -> List<Lane> {
 }
 
 pub fn trip_times(tab: BrowserTab) -> List<Text> { tab.texts(css(".picker .time")) }
+
+pub fn wire(tab: BrowserTab, lane: Lane) -> Text { attribute(tab, ".{lane.name} .wire", "d") }
+
+// Points at a place that's measured from the top of the slides.
+pub fn point(tab: BrowserTab, place: Point) { tab.point_at(css(".puzzle-bay"), place.x, place.y) }
+
+pub fn drag(tab: BrowserTab, lane: Lane, handle: Handle, by: Point) {
+  from = place_of(tab, ".handle.{lane.name}.{handle.name}")
+  point(tab, from)
+  tab.pointer_down()
+  point(tab, from.plus(by))
+  tab.pointer_up()
+}
+
+// Drags both handles of an unbent slide, which move 4/9 as far as their control points.
+pub fn bend(tab: BrowserTab, lane: Lane, shape: Curve) {
+  first = lane.first_shape
+  drag(tab, lane, :lower, shape.lower.point().minus(first.lower.point()).times(4.0 / 9.0))
+  drag(tab, lane, :upper, shape.upper.point().minus(first.upper.point()).times(4.0 / 9.0))
+  expect wire(tab, lane) == path_of(shape)
+}

@@ -3,6 +3,7 @@
   width: 100%;
   overflow: visible;
   font-variant-numeric: tabular-nums;
+  touch-action: none;
   user-select: none;
   -webkit-user-select: none;
 }

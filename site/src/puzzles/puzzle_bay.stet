@@ -1,21 +1,30 @@
 // A puzzle's bay: the beads that wait, the slides, and the necklace with its forecast.
 import ../board/beads { GlassBead, Gloss, MistakeMark }
-import ../board/board { Cushion, Studs }
+import ../board/board { Cushion, RefusedShape, Studs, is_plain_press }
 import ../board/drawing { hundredths, move_to, pair, path_of }
+import ../board/handles { HandleView }
 import ../board/necklace_view { NecklaceView }
-import ../board/preview { Arrival }
+import ../board/preview { Arrival, Strobe }
 import ../board/slides { Wire }
 import ../board/thread
 import ../rules/bay { Lane }
+import ../rules/curve { Handle }
 import ../rules/forecast { departures, landings }
 import ../rules/necklace { Necklace }
 import ../rules/point { Point }
 import ../rules/puzzle { limit_on }
+import ./bending { Grip }
+import ./words { title_of }
 import ./workshop
 
 // The picture is measured from the top of the slides.
 const corner: Point = Point(-34.0, -66.0)
 const size: Point = Point(408.0, 400.0)
+
+// An event gives pixels on the screen, and the bay may be drawn at any size.
+fn place_of(event: PointerEvent) -> Point {
+  Point(event.x, event.y).times(size.x / event.width).plus(corner)
+}
 
 pub view PuzzleBay() {
   live family = workshop.puzzle.family
@@ -26,6 +35,11 @@ pub view PuzzleBay() {
     viewBox="{pair(corner)} {pair(size)}"
     role="group"
     aria-label={@family.title}
+    on.pointerdown={if is_plain_press(event) { bending.press(event.id, place_of(event)) }}
+    on.pointermove={bending.move(event.id, place_of(event))}
+    on.pointerup={bending.release(event.id)}
+    on.pointercancel={bending.release(event.id)}
+    on.pointerleave={bending.look_at(none)}
   >
     <defs><Gloss/></defs>
     <Cushion corner={corner} size={size}/>
@@ -34,7 +48,32 @@ pub view PuzzleBay() {
     <Studs/>
     <ForecastTags strung={@strung}/>
     <WaitingBeads/>
+    if bending.gripped is some(grip) and not grip.is_locked() {
+      <Strobe ride={workshop.plan.slide(grip.lane)} kind={none}/>
+    }
+    if bending.refused is some(shape) { <RefusedShape shape={shape}/> }
+    for lane in Lane.all {
+      for handle in Handle.all { <PuzzleHandle grip={Grip { lane, handle }}/> }
+    }
   </svg>
+}
+
+view PuzzleHandle(grip: Grip) {
+  live trip_ms = workshop.plan.trip_ms(grip.lane)
+
+  <HandleView
+    lane={grip.lane}
+    handle={grip.handle}
+    place={grip.place()}
+    is_locked={grip.is_locked()}
+    is_gripped={bending.gripped == grip}
+    aria-label="{title_of(grip.lane)}'s {grip.handle.name} handle"
+    aria-valuenow={F64(@trip_ms) / 1000.0}
+    aria-valuetext="{hundredths(@trip_ms)} s"
+    on.focus={bending.look_at(grip)}
+    on.blur={bending.look_at(none)}
+    on.nudge={bending.nudge(grip, value)}
+  />
 }
 
 view PuzzleWire(lane: Lane) {

@@ -2,10 +2,11 @@
 import widgets/tabs
 import ../board/drawing { seconds }
 import ../rules/puzzle { Puzzle }
+import ./bending
 import ./hooks { HookView }
 import ./picker { Picker }
 import ./puzzle_bay { PuzzleBay }
-import ./words
+import ./words { Notice }
 import ./workshop
 
 pub view PuzzlePage() {
@@ -24,9 +25,7 @@ pub view PuzzlePage() {
       <Heading puzzle={workshop.puzzle}/>
       <div class="picture"><PuzzleBay key={workshop.puzzle}/></div>
       <Forecast/>
-      <p class="notice" class.refusal={workshop.notice.is_refusal()} role="status">
-        {workshop.notice.sentence()}
-      </p>
+      <NoticeLine/>
       <Picker key={workshop.puzzle}/>
       <Buttons/>
     </tabs.Panel>
@@ -50,6 +49,12 @@ view Forecast() {
     <strong>{@said.headline}</strong>
     <span>{@said.detail}</span>
   </p>
+}
+
+view NoticeLine() {
+  live notice: Notice = if bending.refused is none { workshop.notice } else { :stranding }
+
+  <p class="notice" class.refusal={@notice.is_refusal()} role="status">{@notice.sentence()}</p>
 }
 
 view Buttons() {

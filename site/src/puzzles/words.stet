@@ -7,7 +7,7 @@ import ../rules/forecast { Miss, finish_ms, first_miss }
 import ../rules/plan { Change, Plan }
 import ../rules/puzzle { Limit }
 
-pub type Notice = usual | hinted | running | limited(Lane, Limit)
+pub type Notice = usual | hinted | running | stranding | limited(Lane, Limit)
 
 pub fn notice_of(change: Change, refusal: Refusal?) -> Notice {
   match (change, refusal) {
@@ -23,6 +23,7 @@ pub fn Notice.sentence(self) -> Text {
     :usual => "Give each bead a slide, and bend by the handles."
     :hinted => "With these slides, some bending makes par."
     :running => "The plan can't change during a run."
+    :stranding => "That would strand a bead."
     :limited(lane, :fixed) => "{title_of(lane)} is fixed, so it can't be bent."
     :limited(lane, :closed) => "{title_of(lane)} is closed, so it can't be bent or used."
   }
