@@ -1,19 +1,19 @@
 // The dialogs that cover the board.
 import widgets/dialog { Dialog }
 import widgets/shortcuts { KeyCaps }
-import ./results { Results }
+import ./puzzles/workshop
+import ./results { PuzzleResult, Results }
 import ./rules/game { hooks }
 import ./rules/hopper { tray_size }
 import ./rules/necklace { flawless_bonus, points_per_bead, points_per_overtake }
 import ./session
 
 pub view Dialogs() {
-  shown = session.dialog else return
-
-  match shown {
-    :pause => <Pause/>
-    :help => <Help/>
-    :results => <Results/>
+  match session.dialog {
+    some(:pause) => <Pause/>
+    some(:help) => <Help/>
+    some(:results) => <Results/>
+    none => if workshop.result is some(run) { <PuzzleResult run={run}/> }
   }
 }
 
@@ -26,7 +26,18 @@ view Pause() {
     <h2>"Paused"</h2>
     <p>"The beads will wait where they are."</p>
     <footer>
-      <button on.click={session.start_over()}>"Start over"</button>
+      if not workshop.is_open {
+        <button on.click={session.start_over()}>"Start over"</button>
+      } else if workshop.is_under_way {
+        <button
+          on.click={
+            workshop.stop()
+            session.resume()
+          }
+        >
+          "Stop the run"
+        </button>
+      }
       <button class="primary" autofocus on.click={session.resume()}>"Carry on"</button>
     </footer>
   </Dialog>

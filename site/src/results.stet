@@ -1,6 +1,10 @@
 import widgets/dialog { AlertDialog }
 import ./best
+import ./board/drawing { hundredths, seconds }
 import ./board/rail { Hanging }
+import ./puzzles/workshop
+import ./rules/forecast { finish_ms }
+import ./rules/run { Run, Verdict }
 import ./session
 
 table praise(flawless: Int) -> Str {
@@ -33,6 +37,37 @@ pub view Results() {
     </dl>
     <footer>
       <button class="primary" autofocus on.click={session.start_over()}>"Play again"</button>
+    </footer>
+  </AlertDialog>
+}
+
+table headline_for(verdict: Verdict) -> Str {
+  :unsolved => "Not solved yet"
+  :solved   => "Solved, but over par"
+  :made_par => "Solved, and you made par"
+}
+
+pub view PuzzleResult(run: Run) {
+  verdict = run.verdict() else return
+  puzzle = run.plan.puzzle
+  goes_on = verdict != :unsolved and puzzle.next() is not none
+
+  <AlertDialog class="results" aria-label="Result" on.close={workshop.stop()}>
+    <h2>{headline_for(verdict)}</h2>
+    <div class="gallery"><svg viewBox="-62 2 124 120"><Hanging hung={run.necklace}/></svg></div>
+    <dl>
+      <div><dt>"Time"</dt><dd>"{hundredths(finish_ms(run.plan))} s"</dd></div>
+      <div><dt>"Par"</dt><dd>{seconds(puzzle.par_ms)}</dd></div>
+    </dl>
+    <footer>
+      <button class.primary={not goes_on} autofocus={not goes_on} on.click={workshop.stop()}>
+        "Keep planning"
+      </button>
+      if puzzle.next() is some(next) {
+        <button class.primary={goes_on} autofocus={goes_on} on.click={workshop.choose(next)}>
+          "Next puzzle"
+        </button>
+      }
     </footer>
   </AlertDialog>
 }

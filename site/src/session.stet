@@ -6,7 +6,7 @@ import ./rules/slide { Slide }
 import ./sound
 
 // If the page stalls, the game loses no more than this to it.
-const longest_frame_ms = 250
+pub const longest_frame_ms = 250
 
 // The game stands still while any dialog is open.
 pub type Dialog = pause | help | results

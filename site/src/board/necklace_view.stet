@@ -5,7 +5,7 @@ import ./drawing { ease_out, move_to, progress }
 import ./thread
 
 // `wanted` is the place that the next bead was dealt for.
-pub view NecklaceView(strung: Necklace, wanted: Int?, now: Int) {
+pub view NecklaceView(strung: Necklace, wanted: Int?, now: Int, is_scored: Bool = true) {
   live length = strung.pattern.size
   live needs = strung.pattern[strung.threaded.size..].map(bead => bead.name).join(", ")
 
@@ -26,20 +26,21 @@ pub view NecklaceView(strung: Necklace, wanted: Int?, now: Int) {
         strung={strung}
         place={place}
         share={progress(now - arrival.landed_at, thread.run_ms)}
+        is_scored={is_scored}
       />
     }
   </g>
 }
 
-view ThreadedBead(strung: Necklace, place: Int, share: F64) {
+view ThreadedBead(strung: Necklace, place: Int, share: F64, is_scored: Bool) {
   live spot = thread.on_way_to(place, strung.pattern.size, ease_out(share))
 
   <g class="threaded" data-place={place} transform={move_to(@spot)}>
     <GlassBead kind={strung.threaded[place].bead}/>
-    if strung.is_right_at(place) {
-      <text class="points" y="-22">"+{strung.points_at(place)}"</text>
-    } else {
+    if not strung.is_right_at(place) {
       <MistakeMark/>
+    } else if is_scored {
+      <text class="points" y="-22">"+{strung.points_at(place)}"</text>
     }
   </g>
 }

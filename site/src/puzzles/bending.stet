@@ -27,7 +27,9 @@ pub var refused: Curve? = none
 
 pub fn Grip.place(self) -> Point { workshop.plan.slide(@lane).shape.at(@handle.along) }
 
-pub fn Grip.is_locked(self) -> Bool { limit_on(workshop.puzzle, @lane) is not none }
+pub fn Grip.is_locked(self) -> Bool {
+  workshop.has_run or limit_on(workshop.puzzle, @lane) is not none
+}
 
 // The nearest handle within reach. A locked one never hides one that can be moved.
 fn grip_at(place: Point) -> Grip? {
@@ -74,7 +76,7 @@ fn pull(grip: Grip, to: Point) {
 
 // The pointer's release may be lost when a dialog opens or the bay goes, so the gesture ends then.
 task let_go {
-  restart on session.dialog, workshop.puzzle, workshop.is_open
+  restart on session.dialog, workshop.result is none, workshop.puzzle, workshop.is_open
 
   @held = none
   look_at(none)

@@ -1,13 +1,15 @@
 // Helpers that play a puzzle and read it back.
-import test_tabs { BrowserTab, css, open_tab }
+import test_tabs { BrowserTab, css, open_tab, wait }
 import ../board/drawing { path_of }
 import ../reading { attribute, beads_in, place_of }
 import ../rules/bay { Lane }
 import ../rules/curve { Curve, Handle }
+import ../rules/plan { shape_taking }
 import ../rules/point { Point }
 
 pub fn open_puzzle(number: Int) -> BrowserTab {
   tab = open_tab("/")
+  tab.set_frame_rate(10)
   tab.click("Puzzles")
   choose(tab, number)
   tab
@@ -65,4 +67,24 @@ pub fn bend(tab: BrowserTab, lane: Lane, shape: Curve) {
   drag(tab, lane, :lower, shape.lower.point().minus(first.lower.point()).times(4.0 / 9.0))
   drag(tab, lane, :upper, shape.upper.point().minus(first.upper.point()).times(4.0 / 9.0))
   expect wire(tab, lane) == path_of(shape)
+}
+
+pub fn plan_case_five(tab: BrowserTab) {
+  send(tab, [:silver, :gold, :gold, :copper, :gold])
+  bend(tab, :silver, shape_taking(10_600))
+  bend(tab, :copper, shape_taking(5800))
+}
+
+// Waits for the run to end, and reads its verdict and its time.
+pub fn result(tab: BrowserTab) -> List<Text> {
+  for _ in 0..25 {
+    if tab.count(css(".results")) == 0 { wait(1s) }
+  }
+
+  tab.texts(css(".results h2, .results dd"))[..2]
+}
+
+pub fn run(tab: BrowserTab) -> List<Text> {
+  tab.click("Run")
+  result(tab)
 }

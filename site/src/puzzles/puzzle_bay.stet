@@ -5,7 +5,7 @@ import ../board/drawing { hundredths, move_to, pair, path_of }
 import ../board/handles { HandleView }
 import ../board/necklace_view { NecklaceView }
 import ../board/preview { Arrival, Strobe }
-import ../board/slides { Wire }
+import ../board/slides { RidingBead, Wire, place_on }
 import ../board/thread
 import ../rules/bay { Lane }
 import ../rules/curve { Handle }
@@ -13,6 +13,7 @@ import ../rules/forecast { departures, landings }
 import ../rules/necklace { Necklace }
 import ../rules/point { Point }
 import ../rules/puzzle { limit_on }
+import ../rules/run { Run }
 import ./bending { Grip }
 import ./words { title_of }
 import ./workshop
@@ -43,7 +44,12 @@ pub view PuzzleBay() {
   >
     <defs><Gloss/></defs>
     <Cushion corner={corner} size={size}/>
-    <NecklaceView strung={@strung} wanted={none} now={0}/>
+    <NecklaceView
+      strung={@strung}
+      wanted={none}
+      now={workshop.current.run?.now else 0}
+      is_scored={false}
+    />
     for lane in Lane.all { <PuzzleWire lane={lane}/> }
     <Studs/>
     <ForecastTags strung={@strung}/>
@@ -55,6 +61,7 @@ pub view PuzzleBay() {
     for lane in Lane.all {
       for handle in Handle.all { <PuzzleHandle grip={Grip { lane, handle }}/> }
     }
+    if workshop.current.run is some(run) { <Riders run={run}/> }
   </svg>
 }
 
@@ -119,10 +126,21 @@ fn waiting_place(turn: Int) -> Point { Point(41.0 * F64(turn), -40.0) }
 
 // Each bead waits in a ring of its slide's metal.
 view WaitingBeads() {
+  live gone = workshop.current.run?.flicked_count() else 0
+
   for turn, trip in departures(workshop.plan) key turn {
+    if turn < @gone { continue }
     <g class="queued {trip.lane.name}" data-turn={turn} transform={move_to(waiting_place(turn))}>
       <circle r="18"/>
       <g transform="scale(0.8)"><GlassBead kind={trip.bead}/></g>
     </g>
+  }
+}
+
+view Riders(run: Run) {
+  for trip in run.riders() key trip.flicked_at {
+    turn = trip.flicked_at / run.plan.puzzle.beat_ms
+    place = place_on(run.plan.slide(trip.lane), run.now - trip.flicked_at, waiting_place(turn))
+    <RidingBead kind={trip.bead} turn={turn} place={place}/>
   }
 }

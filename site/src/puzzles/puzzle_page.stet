@@ -59,7 +59,25 @@ view NoticeLine() {
 
 view Buttons() {
   <div class="buttons">
-    <button on.click={_ = workshop.apply(:hint)}>"Hint"</button>
-    <button on.click={_ = workshop.apply(:start_over)}>"Start over"</button>
+    <button disabled={workshop.has_run} on.click={_ = workshop.apply(:hint)}>"Hint"</button>
+    <button disabled={workshop.has_run} on.click={_ = workshop.apply(:start_over)}>
+      "Start over"
+    </button>
+
+    // It's one button, so that it keeps the focus. Once the last bead lands, there's nothing to
+    // stop.
+    <button
+      class="primary"
+      aria-disabled={workshop.has_run and not workshop.is_under_way}
+      on.click={
+        if not workshop.has_run {
+          workshop.start()
+        } else if workshop.is_under_way {
+          workshop.stop()
+        }
+      }
+    >
+      if workshop.has_run { "Stop" } else { "Run" }
+    </button>
   </div>
 }

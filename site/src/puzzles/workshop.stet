@@ -1,10 +1,16 @@
-// The puzzle that's being played.
+// The puzzle that's being played, and the clock that drives its run.
 import ../hand
 import ../rules/bench { Bench }
+import ../rules/forecast { finish_ms }
 import ../rules/plan { Change, Plan }
 import ../rules/puzzle { Puzzle }
+import ../rules/run { Run }
 import ../session
+import ../sound
 import ./words { Notice }
+
+// The last bead needs time to reach its place before the result covers it.
+const settling_ms = 900
 
 // The page shows either a puzzle or the hopper game.
 pub var is_open = false
@@ -16,13 +22,28 @@ pub var notice = Notice.usual
 pub live plan = @current.plan
 pub live puzzle = @current.plan.puzzle
 
+pub live has_run = @current.run is not none
+pub live is_under_way = @current.run is some(run) and run.verdict() is none
+
+pub live result: Run? = if @current.run is some(run)
+    and run.now >= finish_ms(run.plan) + settling_ms {
+  run
+} else {
+  none
+}
+
+live is_moving = @has_run and @result is none and session.dialog is none
+
 pub fn enter() {
   // The board is about to go, and won't hear a finger that's still on it lift.
   hand.let_go()
   @is_open = true
 }
 
-pub fn leave() { @is_open = false }
+pub fn leave() {
+  stop()
+  @is_open = false
+}
 
 pub fn choose(wanted: Puzzle) {
   if wanted == @puzzle { return }
@@ -36,4 +57,40 @@ pub fn apply(change: Change) -> Bool {
   refusal = @current.apply(change)
   @notice = words.notice_of(change, refusal)
   refusal is none
+}
+
+pub fn start() {
+  @current.start()
+  @notice = :usual
+  sound.play_flick()
+}
+
+// Returns to planning.
+pub fn stop() {
+  @current.stop()
+  @notice = :usual
+}
+
+task keep_time {
+  run while @is_moving
+
+  var last_frame = (await Window.next_frame()).to_int_clamped()
+  loop {
+    frame = (await Window.next_frame()).to_int_clamped()
+    advance(min(frame - last_frame, session.longest_frame_ms))
+    last_frame = frame
+  }
+}
+
+fn advance(ms: Int) {
+  flicked = @current.run?.flicked_count()
+  for strung in @current.advance(ms) { sound.play(:landed(strung)) }
+  if @current.run?.flicked_count() != flicked { sound.play_flick() }
+}
+
+task pause_when_away {
+  run while @is_moving and @is_under_way
+
+  await Window.wait_for(["blur", "visibilitychange"])
+  session.open(:pause)
 }
