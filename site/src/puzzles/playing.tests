@@ -88,3 +88,16 @@ pub fn run(tab: BrowserTab) -> List<Text> {
   tab.click("Run")
   result(tab)
 }
+
+pub fn hung(tab: BrowserTab, number: Int) -> List<Text> {
+  beads_in(tab, "[data-puzzle='{number}'] .hung", "data-place")
+}
+
+// What a hook says of itself, which has to agree with its mark.
+pub fn standing(tab: BrowserTab, number: Int) -> Text {
+  label = attribute(tab, "[data-puzzle='{number}']", "aria-label")
+  expect (tab.count(css("[data-puzzle='{number}'] .par-mark")) == 1) == label.ends_with("par made")
+  label
+}
+
+pub fn best(tab: BrowserTab) -> List<Text> { tab.texts(css("#best-time")) }

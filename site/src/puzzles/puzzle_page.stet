@@ -1,9 +1,10 @@
 // The screen for puzzles: the rail that chooses one, its bay, and the controls for its plan.
 import widgets/tabs
-import ../board/drawing { seconds }
+import ../board/drawing { hundredths, seconds }
 import ../rules/puzzle { Puzzle }
 import ./bending
 import ./hooks { HookView }
+import ./kept
 import ./picker { Picker }
 import ./puzzle_bay { PuzzleBay }
 import ./words { Notice }
@@ -38,6 +39,9 @@ view Heading(puzzle: Puzzle) {
     <dl>
       <div><dt>"Beat"</dt><dd id="beat">{seconds(puzzle.beat_ms)}</dd></div>
       <div><dt>"Par"</dt><dd id="par">{seconds(puzzle.par_ms)}</dd></div>
+      if kept.hook_of(puzzle).best_ms() is some(ms) {
+        <div><dt>"Best"</dt><dd id="best-time">"{hundredths(ms)} s"</dd></div>
+      }
     </dl>
   </div>
 }

@@ -7,6 +7,7 @@ import ../rules/puzzle { Puzzle }
 import ../rules/run { Run }
 import ../session
 import ../sound
+import ./kept
 import ./words { Notice }
 
 // The last bead needs time to reach its place before the result covers it.
@@ -84,7 +85,11 @@ task keep_time {
 
 fn advance(ms: Int) {
   flicked = @current.run?.flicked_count()
-  for strung in @current.advance(ms) { sound.play(:landed(strung)) }
+  for strung in @current.advance(ms) {
+    sound.play(:landed(strung))
+    if strung.is_finished() and @current.run is some(run) { kept.record(run) }
+  }
+
   if @current.run?.flicked_count() != flicked { sound.play_flick() }
 }
 
