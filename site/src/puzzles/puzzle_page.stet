@@ -56,7 +56,13 @@ view Forecast() {
 }
 
 view NoticeLine() {
-  live notice: Notice = if bending.refused is none { workshop.notice } else { :stranding }
+  live notice: Notice = if bending.refused is not none {
+    :stranding
+  } else if kept.has_failed and workshop.notice == :usual {
+    :unsaved
+  } else {
+    workshop.notice
+  }
 
   <p class="notice" class.refusal={@notice.is_refusal()} role="status">{@notice.sentence()}</p>
 }

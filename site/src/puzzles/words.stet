@@ -7,7 +7,7 @@ import ../rules/forecast { Miss, finish_ms, first_miss }
 import ../rules/plan { Change, Plan }
 import ../rules/puzzle { Limit }
 
-pub type Notice = usual | hinted | running | stranding | limited(Lane, Limit)
+pub type Notice = usual | hinted | running | stranding | limited(Lane, Limit) | unsaved
 
 pub fn notice_of(change: Change, refusal: Refusal?) -> Notice {
   match (change, refusal) {
@@ -26,6 +26,7 @@ pub fn Notice.sentence(self) -> Text {
     :stranding => "That would strand a bead."
     :limited(lane, :fixed) => "{title_of(lane)} is fixed, so it can't be bent."
     :limited(lane, :closed) => "{title_of(lane)} is closed, so it can't be bent or used."
+    :unsaved => "This browser won't keep your puzzles after you leave."
   }
 }
 

@@ -38,6 +38,7 @@ live is_moving = @has_run and @result is none and session.dialog is none
 pub fn enter() {
   // The board is about to go, and won't hear a finger that's still on it lift.
   hand.let_go()
+  set_out(@puzzle)
   @is_open = true
 }
 
@@ -47,8 +48,11 @@ pub fn leave() {
 }
 
 pub fn choose(wanted: Puzzle) {
-  if wanted == @puzzle { return }
-  @current = Bench(Plan(wanted))
+  if wanted != @puzzle { set_out(wanted) }
+}
+
+fn set_out(wanted: Puzzle) {
+  @current = Bench(kept.plan_of(wanted))
   @notice = :usual
 }
 
@@ -57,6 +61,7 @@ pub fn apply(change: Change) -> Bool {
   if session.dialog is not none { return false }
   refusal = @current.apply(change)
   @notice = words.notice_of(change, refusal)
+  if refusal is none { kept.keep(@plan) }
   refusal is none
 }
 

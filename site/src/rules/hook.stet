@@ -1,4 +1,5 @@
 // What a puzzle's runs have earned, and what hangs on the rail for it.
+import json { Json }
 import ./bead { Bead }
 import ./forecast { finish_ms, landings }
 import ./necklace { Necklace, Threaded }
@@ -7,6 +8,7 @@ import ./run { Run }
 
 // `tried` has the beads of the last finished run. A solved necklace is just the puzzle's pattern.
 pub type Hook = empty | tried(List<Bead>) | solved(best_ms: Int)
+Hook is Json { is_saved = true }
 
 pub fn Hook.best_ms(self) -> Int? {
   if self is :solved(best_ms) { best_ms } else { none }
