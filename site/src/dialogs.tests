@@ -98,3 +98,14 @@ test "the rules say that the hopper shuts at nine necklaces, and that sliding be
   expect tab.texts(css(".rules dd")).last()
     == "A right bead earns 10, and 5 more for each bead that it overtook. A flawless necklace adds 50. The hopper shuts when 9 are hanging, and beads that are still sliding land and count."
 }
+
+test "the rules explain puzzles, and begin with them while one is open" {
+  tab = open_tab("/")
+  tab.click("How to play")
+  expect tab.texts(css("dialog h3")) == ["The hopper game", "Puzzles"]
+  tab.click("Got it")
+  tab.click("Puzzles")
+  tab.click("How to play")
+  expect tab.texts(css("dialog h3")) == ["Puzzles", "The hopper game"]
+  expect tab.texts(css(".puzzle-rules dt")) == ["Choose", "Plan", "Forecast", "Run"]
+}
