@@ -27,6 +27,7 @@ button[aria-pressed="true"] { color: var(--night); background: var(--brass) }
   .welcome { inset: 0 0 auto 46%; padding: 0.1em; border: 0; border-radius: var(--radius) }
   .choice { flex-wrap: wrap; justify-content: center; row-gap: 0 }
   :global(main:not(.tall)) :is(button, #best) { font-size: 0.75rem }
+  #best { order: 1 }
   p { display: none }
 }
 

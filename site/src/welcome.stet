@@ -17,10 +17,10 @@ pub view Welcome() {
           </button>
         }
       </div>
-      <button class="puzzles" on.click={workshop.enter()}>"Puzzles"</button>
       if best.score_at(@chosen) > 0 {
         <span id="best">"Best {best.score_at(@chosen).with_commas()}"</span>
       }
+      <button class="puzzles" on.click={workshop.enter()}>"Puzzles"</button>
     </div>
   </section>
 }

@@ -28,7 +28,7 @@
 
 .picture { grid-area: 1 / 1 / -1; align-self: start }
 
-.heading { display: flex; align-self: end; align-items: baseline; gap: 0.75rem; white-space: nowrap }
+.heading { display: flex; flex-wrap: wrap; align-self: end; align-items: baseline; gap: 0 0.75rem; white-space: nowrap }
 h2 { margin: 0 auto 0 0; font: italic 500 clamp(1.15rem, 4dvh, 2rem) var(--font-heading) }
 dl { display: flex; gap: 0.75rem; margin: 0 }
 dl div { display: flex; align-items: baseline; gap: 0.3rem }

@@ -55,3 +55,29 @@ test "the hopper game waits as it was, and doesn't hear the number keys meanwhil
   expect tray(tab) == line and tab.texts(css(".trip")) == times
   expect tab.attribute("Brisk", "aria-pressed") == "true"
 }
+
+test "the largest puzzle is readable in a window of any shape, and fits all but the smallest" {
+  set_time_limit(120s)
+  tab = open_puzzle(9)
+  tab.store(:local, "puzzle-hook/9", `{"solved":13800}`)
+  for (width, height, must_fit) in [
+    (320, 520, false), (568, 300, false), (760, 340, false),
+    (390, 760, true), (820, 1180, true), (1366, 650, true),
+  ] {
+    tab.resize(width, height)
+    expect not tab.overflows_horizontally(css("html"))
+    bay = tab.bounding_box(css(".puzzle-bay"))
+    expect bay.width >= F64(min(width - 30, 270))
+    for box in tab.bounding_boxes(css(".heading > *, .forecast, .picker, .buttons")) {
+      expect not box.overlaps(bay) and box.x + box.width <= F64(width)
+      expect not must_fit or max(box.y + box.height, bay.y + bay.height) <= F64(height)
+    }
+  }
+}
+
+test "puzzles survive random use" {
+  set_time_limit(120s)
+  tab = open_puzzle(2)
+  tab.set_frame_rate(4)
+  tab.run_random_steps(40)
+}

@@ -90,6 +90,7 @@ test "case 6: nothing changes the plan during a run, and Stop returns to it" {
   (lanes, times) = (lanes_of(tab), trip_times(tab))
   tab.click("Run")
   wait(1s)
+  expect notice(tab) == "The plan is running."
   drag(tab, :copper, :lower, Point(0.0, 20.0))
   expect notice(tab) == "The plan can't change during a run." and tab.count(css(".padlock")) == 6
   tab.press_in("Copper's upper handle", "down")

@@ -7,7 +7,7 @@ import ../rules/forecast { Miss, finish_ms, first_miss }
 import ../rules/plan { Change, Plan }
 import ../rules/puzzle { Limit }
 
-pub type Notice = usual | hinted | running | stranding | limited(Lane, Limit) | unsaved
+pub type Notice = usual | hinted | started | running | stranding | limited(Lane, Limit) | unsaved
 
 pub fn notice_of(change: Change, refusal: Refusal?) -> Notice {
   match (change, refusal) {
@@ -22,6 +22,7 @@ pub fn Notice.sentence(self) -> Text {
   match self {
     :usual => "Give each bead a slide, and bend by the handles."
     :hinted => "With these slides, some bending makes par."
+    :started => "The plan is running."
     :running => "The plan can't change during a run."
     :stranding => "That would strand a bead."
     :limited(lane, :fixed) => "{title_of(lane)} is fixed, so it can't be bent."
@@ -30,7 +31,7 @@ pub fn Notice.sentence(self) -> Text {
   }
 }
 
-pub fn Notice.is_refusal(self) -> Bool { self is not :usual | :hinted }
+pub fn Notice.is_refusal(self) -> Bool { self is not :usual | :hinted | :started }
 
 pub table title_of(lane: Lane) -> Str {
   :silver => "Silver"

@@ -67,7 +67,7 @@ pub fn apply(change: Change) -> Bool {
 
 pub fn start() {
   @current.start()
-  @notice = :usual
+  @notice = :started
   sound.play_flick()
 }
 
