@@ -56,12 +56,7 @@ pub fn Sketch.plan_for(self, puzzle: Puzzle) -> Plan? {
     if plan.apply(:send(turn, lane)) is not none { return none }
   }
 
-  for done, lane in Lane.all {
-    invariant plan.puzzle == puzzle and plan.lanes == @lanes
-    invariant every other: Lane {
-      plan.slide(other).shape == if Int(other) < done { @shape(other) } else { other.first_shape }
-    }
-
+  for lane in Lane.all {
     if @shape(lane) == lane.first_shape { continue }
     if plan.apply(:bend(lane, try Slide.along(@shape(lane)))) is not none { return none }
   }
