@@ -2,8 +2,8 @@
 
 A game for the browser. Beads drop from a hopper in the wrong order, and you race them down
 differently curved slides so that they overtake each other and land in the order that three
-necklaces need. It's written in Stet, whose pages are experimental, and has been tried only in
-Chromium.
+necklaces need. There are nine untimed puzzles too. It's written in Stet, whose pages are
+experimental, and has been tried only in Chromium.
 
     stet run --watch    # serves the page, and prints its address
     stet test           # needs Node 22.15 or later, and Chromium
@@ -88,7 +88,8 @@ can be solved without bending. The hopper game has its own slides, rail and best
 The browser keeps each puzzle's plan, hook and best solving time. A kept plan that's damaged or
 breaks a rule gives way to the first plan, and a damaged hook to an empty one. Neither affects the
 other, or another puzzle. Tabs share their hooks and best times, and a puzzle opens with the plan
-that any of them changed last. A reload opens the hopper game.
+that any of them changed last. A reload opens the hopper game. If the browser refuses to keep
+something, the page says so, and remembers it until the next reload.
 
 ## What the brief left open
 
@@ -162,6 +163,34 @@ grows, never shrinks by over 2% at once, and has halved after 60 beats. It's pro
 beats keep to that formula on the game's clock until it shuts, and that its pace can't be changed
 after the first flick. That a bead drops on each beat, unless the hopper has run out, is only tested.
 
+**A puzzle's run is its forecast.** It's proved that the forecast has each of the puzzle's beads
+once, flicked on its beat, and landing after the hop and its planned slide's ride. It's proved that
+they're in order of landing, with a dead heat to the earlier flick, and that the finishing time, the
+first wrong place and its lateness are as described above. It's proved that a run's thread has just
+the forecast's beads whose time has come, in that order and with those times, however the time is
+cut into frames. Puzzles use the same slides, so what's proved above of gravity and stranding holds
+in them too. The tags, the words, their rounding and pausing are only tested, and so is that a run
+threads what the hopper game's bay would.
+
+**A plan keeps to its limits.** It's proved that no plan gives a bead a closed slide or has a fixed
+or closed one bent, that outside a run a plan takes every other change, that a hint bends nothing,
+and that nothing changes the plan during a run. That the table of puzzles and limits is the owner's
+is only tested.
+
+**Every par can be made, and only by bending.** This isn't proved. One test tries every way to give
+each puzzle's beads unbent slides. Another makes each par on the page, with the hint and the arrow
+keys.
+
+**Only a finished run earns anything.** It's proved that a run has no verdict until its last bead
+lands, and then solves the puzzle or makes par exactly as described above. It's proved that an
+unfinished run leaves a hook alone, that one with mistakes hangs unless the puzzle is solved, that
+the best time is the least of the solving runs', and that the mark is won just by making par and
+isn't lost to a later run. Drawing the hook, and that "Stop" or leaving ends a run, are only tested.
+
+**A kept plan can't break a rule.** Once it has been read, it's proved to be restored with its own
+slides and shapes if it keeps every rule, and otherwise refused. Writing and reading the browser's
+storage, falling back to the first plan, and checking a kept hook are only tested.
+
 Also only tested are the jumbling, the deal, the score, the gestures and the dialogs, and that a
 scripted player can make nine flawless necklaces at every pace. Whole games of careless play are
 compared with a plain model. No test listens to the sounds. Hiding the tab is tested to pause the
@@ -171,8 +200,11 @@ game, but the window's losing focus isn't.
 
 site/src/rules has the rules, with no vars or views. Most of the claims are in its game.stet, and
 ledger.stet defines their terms. site/src/board draws the game. session.stet holds the game and its
-clock, and hand.stet the pointer's gestures.
+clock, and hand.stet the pointer's gestures. site/src/puzzles is the puzzles' screen, where
+workshop.stet holds the open puzzle and its clock, and kept.stet what the browser keeps.
 
-The page uses Stet's look, dialogs, tooltips, shortcuts and icons. It leaves out toasts, because its
-messages change with every bead and belong beside the tray, and the shortcuts' help sheet, which
-would take nine rows to say "1 to 9".
+The page uses Stet's look, dialogs, tabs, tooltips, shortcuts and icons. It leaves out toasts,
+because its messages change with every bead or bend and belong beside the tray or the forecast, and
+the shortcuts' help sheet, which would take nine rows to say "1 to 9". The grid that gives a puzzle's
+beads their slides is plain radio buttons. It isn't a data table, since it has no records to sort or
+filter, or a sortable board, since the beads' order is set.
