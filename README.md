@@ -173,9 +173,9 @@ in them too. The tags, the words, their rounding and pausing are only tested, an
 threads what the hopper game's bay would.
 
 **A plan keeps to its limits.** It's proved that no plan gives a bead a closed slide or has a fixed
-or closed one bent, that outside a run a plan takes every other change, that a hint bends nothing,
-and that nothing changes the plan during a run. That the table of puzzles and limits is the owner's
-is only tested.
+or closed one bent, that a plan refuses no other change, that a hint bends nothing, and that
+nothing changes the plan during a run. That a change reaches the plan at other times, and that the
+table of puzzles and limits is the owner's, are only tested.
 
 **Every par can be made, and only by bending.** This isn't proved. One test tries every way to give
 each puzzle's beads unbent slides. Another makes each par on the page, with the hint and the arrow
