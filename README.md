@@ -73,9 +73,10 @@ can be solved without bending. The hopper game has its own slides, rail and best
   bead the slide that it has in a plan which makes par, and bends nothing. "Start over" restores the
   first plan, and leaves the hook and the best time.
 - **The forecast** shows over each place the bead that would land there, when, and whether that's
-  right. Its words give the finishing time, the first wrong place, and how much later than that
-  place's bead the next one of the wanted kind lands. That's 0.00 s if it loses a dead heat. These
-  times are rounded up to a hundredth of a second, and so are the slides' and the best.
+  right. While any place is wrong, its words lead with the first, and say how much later than that
+  place's bead the next one of the wanted kind lands. That's 0.00 s if it loses a dead heat. They
+  then give the finishing time, and only a flawless forecast compares that with par. These times are
+  rounded up to a hundredth of a second, and so are the slides' and the best.
 - **Run** flicks the first bead at time 0, and another on each beat. The hop, dead heats and pausing
   are as in the hopper game, but nothing spills or scores, and the number keys do nothing. The plan
   can't change until the run is stopped or its result is closed. "Stop", or leaving the puzzle,
@@ -90,6 +91,25 @@ breaks a rule gives way to the first plan, and a damaged hook to an empty one. N
 other, or another puzzle. Tabs share their hooks and best times, and a puzzle opens with the plan
 that any of them changed last. A reload opens the hopper game. If the browser refuses to keep
 something, the page says so, and remembers it until the next reload.
+
+## Undo
+
+"Undo", Ctrl+Z or Cmd+Z takes back the newest step, and then the one before, as far back as the steps
+go. There's no redo, so holding the keys down takes back only one. It puts back exactly what was
+there, and never takes back a flick, a landing, a score, a hook or a best time.
+
+- **A step** is one whole drag of a handle, or one arrow press, and each repeat of a held arrow is a
+  press. In a puzzle, so are changing a bead's slide, "Hint" and "Start over". Anything that changed
+  nothing is no step, such as a drag that ends where it began.
+- **In the hopper game,** Undo gives the slide the shape that it had, and the hopper doesn't wait. In
+  a puzzle the forecast follows, and the browser keeps the plan as it then stands.
+- **It can't act** if there's no step, if a bead is on the newest step's slide, while a puzzle runs,
+  or while a dialog is open. It then changes nothing, and the page says why. The step waits, and
+  isn't skipped for an older one.
+- **During a drag,** Undo lets go of the handle, and what has been dragged so far is the newest step.
+  Another step that's made during a drag cuts the drag in two.
+- **Steps are forgotten** by a new hopper game, by opening a puzzle, and by a reload. A puzzle's steps
+  outlast its runs, and the hopper game's outlast a change of pace or a visit to the puzzles.
 
 ## What the brief left open
 
