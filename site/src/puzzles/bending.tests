@@ -14,8 +14,10 @@ test "case 2: the forecast follows a drag, and explains a dead heat" {
   send(tab, [:silver, :copper])
   bend(tab, :silver, shape_taking(7785))
   expect foretold(tab) == ["star", "heart"]
-  expect forecast_words(tab)[1]
-    == "The first mistake is in place 1, where the heart is 0.00 s too late. A dead heat goes to the earlier flick."
+  expect forecast_words(tab) == [
+    "The first mistake is in place 1.",
+    "The heart is 0.00 s too late. A dead heat goes to the earlier flick. The run finishes at 7.79 s.",
+  ]
 
   tab.press_in("Silver's upper handle", "right")
   expect foretold(tab) == ["heart", "star"] and tab.count(css(".tick")) == 2

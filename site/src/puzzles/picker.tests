@@ -13,8 +13,8 @@ test "case 1: the forecast follows a change of slides" {
   send(tab, [:silver, :copper])
   expect lanes_of(tab) == [Lane.silver, :copper] and tab.texts(css(".foretold")) == ["7.08", "7.79"]
   expect forecast_words(tab) == [
-    "It finishes at 7.79 s, within par.",
-    "The first mistake is in place 1, where the heart is 0.71 s too late.",
+    "The first mistake is in place 1.",
+    "The heart is 0.71 s too late. The run finishes at 7.79 s.",
   ]
 }
 
@@ -31,8 +31,10 @@ test "case 3: neither a click, a tap nor a key gives a bead the closed slide" {
 
   tab.press_in(choice(0, :gold), "up")
   expect lanes_of(tab) == [Lane.silver, :gold, :gold] and tab.count(css(".refusal")) == 0
-  expect forecast_words(tab)[1]
-    == "The first mistake is in place 1, where the heart is 0.30 s too late."
+  expect forecast_words(tab) == [
+    "The first mistake is in place 1.",
+    "The heart is 0.30 s too late. The run finishes at 10.68 s.",
+  ]
 }
 
 test "a hint sets each bead's slide, and starting over puts them back on gold" {

@@ -14,8 +14,8 @@ test "case 1: puzzle 1 opens with its beat, its par and a forecast of two mistak
   expect tab.texts(css(".foretold")) == ["4.08", "8.58"]
   expect tab.count(css(".foretold .mistake")) == 2 and tab.count(css(".tick, .threaded")) == 0
   expect forecast_words(tab) == [
-    "It finishes at 8.58 s, over par.",
-    "The first mistake is in place 1, where the heart is 4.50 s too late.",
+    "The first mistake is in place 1.",
+    "The heart is 4.50 s too late. The run finishes at 8.58 s.",
   ]
 }
 
@@ -30,9 +30,21 @@ test "any puzzle can be chosen, and shows only its own bay" {
   expect [0, 1, 2, 3, 4].filter(place => tab.count(css("[data-place='{place}'] .tick")) == 1)
     == [0, 3]
   expect forecast_words(tab) == [
-    "It finishes at 10.08 s, within par.",
-    "The first mistake is in place 2, where the pearl is 1.50 s too late.",
+    "The first mistake is in place 2.",
+    "The pearl is 1.50 s too late. The run finishes at 10.08 s.",
   ]
+}
+
+test "a forecast leads with its mistake, and speaks of par only once every place is right" {
+  tab = open_puzzle(1)
+  tab.click("Hint")
+  expect forecast_words(tab) == [
+    "The first mistake is in place 1.",
+    "The heart is 0.71 s too late. The run finishes at 7.79 s.",
+  ]
+
+  tab.press_in("Silver's upper handle", "up")
+  expect forecast_words(tab) == ["It finishes at 7.86 s, within par.", "Every place is right."]
 }
 
 test "fixed and closed slides have signs on them" {

@@ -40,20 +40,24 @@ pub table title_of(lane: Lane) -> Str {
 }
 
 pub fn on_forecast(plan: Plan) -> Advice {
-  is_in_par = finish_ms(plan) <= plan.puzzle.par_ms
-  standing = if is_in_par { "within par" } else { "over par" }
-  headline = "It finishes at {hundredths(finish_ms(plan))} s, {standing}."
-  Miss { place, late_ms } = first_miss(plan) else return Advice {
-    headline,
-    detail: "Every place is right.",
-    mood: if is_in_par { :good } else { :hopeful },
+  finish = "{hundredths(finish_ms(plan))} s"
+
+  // "Within par" reads as success, so it isn't said of a plan that has a mistake.
+  if first_miss(plan) is some(Miss { place, late_ms }) {
+    wanted = plan.puzzle.pattern()[place]
+    reason = if late_ms == 0 { " A dead heat goes to the earlier flick." } else { "" }
+    return Advice {
+      headline: "The first mistake is in place {place + 1}.",
+      detail: "The {wanted.name} is {hundredths(late_ms)} s too late.{reason} The run finishes at {finish}.",
+      mood: :bad,
+    }
   }
 
-  wanted = plan.puzzle.pattern()[place]
-  reason = if late_ms == 0 { " A dead heat goes to the earlier flick." } else { "" }
+  is_in_par = finish_ms(plan) <= plan.puzzle.par_ms
+  standing = if is_in_par { "within par" } else { "over par" }
   Advice {
-    headline,
-    detail: "The first mistake is in place {place + 1}, where the {wanted.name} is {hundredths(late_ms)} s too late.{reason}",
-    mood: :bad,
+    headline: "It finishes at {finish}, {standing}.",
+    detail: "Every place is right.",
+    mood: if is_in_par { :good } else { :hopeful },
   }
 }
