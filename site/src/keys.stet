@@ -1,14 +1,16 @@
 // The keyboard's shortcuts.
 import widgets/shortcuts { Command }
+import ./puzzles/bending
 import ./puzzles/workshop
 import ./rules/game { SlideId, all_slides }
 import ./session
 
-type Action = flick(SlideId) | open(session.Dialog)
+type Action = flick(SlideId) | open(session.Dialog) | undo
 
 const commands: List<Command<Action>> = all_slides.map(flick_command) + [
   Command { id: Action.open(:pause), label: "Pause", keys: "p" },
   Command { id: Action.open(:help), label: "How to play", keys: "?" },
+  Command { id: Action.undo, label: "Undo", keys: "mod+z" },
 ]
 
 var listener = shortcuts.Listener()
@@ -22,10 +24,11 @@ fn flick_command(slide: SlideId) -> Command<Action> {
 }
 
 pub fn press(key: KeyEvent) {
-  // A key that's held a little too long mustn't empty the tray.
+  // A key that's held a little too long mustn't empty the tray, or undo step after step.
   if key.repeat { return }
   match @listener.press(key, commands) else return {
     :flick(slide) => if not workshop.is_open { session.flick(slide) }
     :open(dialog) => session.open(dialog)
+    :undo => if workshop.is_open { bending.undo() }
   }
 }

@@ -20,6 +20,10 @@ const all_grips: List<Grip> =
 data Hold { pointer_id: Int, grip: Grip, offset: Point }
 
 var held: Hold? = none
+
+// The latest drag's number, by which its changes make one step.
+var drag_number = 0
+
 pub var gripped: Grip? = none
 
 // The shape that a handle is being pulled toward, if it would strand a bead.
@@ -48,14 +52,15 @@ pub fn press(pointer_id: Int, place: Point) {
   if @held is not none { return }
   grip = grip_at(place) else return
   @held = Hold { pointer_id, grip, offset: grip.place().minus(place) }
+  @drag_number += 1
 
   // A locked handle says so as soon as it's pressed.
-  pull(grip, grip.place())
+  pull(grip, grip.place(), @drag_number)
 }
 
 pub fn move(pointer_id: Int, place: Point) {
   hold = @held else return look_at(grip_at(place))
-  if hold.pointer_id == pointer_id { pull(hold.grip, place.plus(hold.offset)) }
+  if hold.pointer_id == pointer_id { pull(hold.grip, place.plus(hold.offset), @drag_number) }
 }
 
 pub fn release(pointer_id: Int) {
@@ -64,12 +69,18 @@ pub fn release(pointer_id: Int) {
   @refused = none
 }
 
-pub fn nudge(grip: Grip, step: Point) { pull(grip, grip.place().plus(step)) }
+pub fn nudge(grip: Grip, step: Point) { pull(grip, grip.place().plus(step), none) }
 
-fn pull(grip: Grip, to: Point) {
+// A handle that's being held is let go, or else it would bend the slide straight back.
+pub fn undo() {
+  if workshop.undo() { @held = none }
+  @refused = none
+}
+
+fn pull(grip: Grip, to: Point, drag: Int?) {
   before = workshop.plan.slide(grip.lane)
   wanted = before.shape.pulled(grip.handle, to)
-  was_free = workshop.apply(:bend(grip.lane, before.bent_toward(grip.handle, to)))
+  was_free = workshop.apply(:bend(grip.lane, before.bent_toward(grip.handle, to)), drag: drag)
   @gripped = grip
   @refused = if was_free and Slide.along(wanted) is none { wanted } else { none }
 }

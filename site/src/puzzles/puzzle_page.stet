@@ -69,6 +69,8 @@ view NoticeLine() {
 
 view Buttons() {
   <div class="buttons">
+    // It's never disabled, so that the page can say why it can't act.
+    <button on.click={bending.undo()}>"Undo"</button>
     <button disabled={workshop.has_run} on.click={_ = workshop.apply(:hint)}>"Hint"</button>
     <button disabled={workshop.has_run} on.click={_ = workshop.apply(:start_over)}>
       "Start over"

@@ -2,12 +2,12 @@
 import ../advice { Advice }
 import ../board/drawing { hundredths }
 import ../rules/bay { Lane }
-import ../rules/bench { Refusal }
+import ../rules/bench { Refusal, UndoRefusal }
 import ../rules/forecast { Miss, finish_ms, first_miss }
 import ../rules/plan { Change, Plan }
 import ../rules/puzzle { Limit }
 
-pub type Notice = usual | hinted | started | running | stranding | limited(Lane, Limit) | unsaved
+pub type Notice = usual | hinted | started | running | stranding | limited(Lane, Limit) | no_step | unsaved
 
 pub fn notice_of(change: Change, refusal: Refusal?) -> Notice {
   match (change, refusal) {
@@ -15,6 +15,14 @@ pub fn notice_of(change: Change, refusal: Refusal?) -> Notice {
     (:send(_, lane) | :bend(lane, _), some(:limited(limit))) => :limited(lane, limit)
     (:hint, _) => :hinted
     else => :usual
+  }
+}
+
+pub fn notice_of_undo(refusal: UndoRefusal?) -> Notice {
+  match refusal {
+    some(:running) => :running
+    some(:no_step) => :no_step
+    none => :usual
   }
 }
 
@@ -27,6 +35,7 @@ pub fn Notice.sentence(self) -> Text {
     :stranding => "That would strand a bead."
     :limited(lane, :fixed) => "{title_of(lane)} is fixed, so it can't be bent."
     :limited(lane, :closed) => "{title_of(lane)} is closed, so it can't be bent or used."
+    :no_step => "There's nothing to undo."
     :unsaved => "This browser won't keep your puzzles after you leave."
   }
 }

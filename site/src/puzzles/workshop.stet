@@ -57,10 +57,19 @@ fn set_out(wanted: Puzzle) {
 }
 
 // Returns false if the change can't be made.
-pub fn apply(change: Change) -> Bool {
+pub fn apply(change: Change, drag: Int? = none) -> Bool {
   if session.dialog is not none { return false }
-  refusal = @current.apply(change)
+  refusal = @current.apply(change, drag: drag)
   @notice = words.notice_of(change, refusal)
+  if refusal is none { kept.keep(@plan) }
+  refusal is none
+}
+
+// Returns false if no step can be taken back.
+pub fn undo() -> Bool {
+  if session.dialog is not none { return false }
+  refusal = @current.undo()
+  @notice = words.notice_of_undo(refusal)
   if refusal is none { kept.keep(@plan) }
   refusal is none
 }
