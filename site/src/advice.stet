@@ -3,6 +3,7 @@
 import ./board/drawing { seconds }
 import ./rules/bay { Lane }
 import ./rules/bead { Family }
+import ./rules/bends { UndoRefusal }
 import ./rules/game { Game, SlideId }
 import ./rules/outlook { Fit, Outlook, awaits_earlier_bead, outlook_for, wanted_place }
 
@@ -128,6 +129,23 @@ pub fn on_bending(game: Game, slide: SlideId, is_refused: Bool) -> Advice {
       headline: "Slide {slide.number()} takes {seconds(game.trip_ms(slide))}.",
       detail: "Drag the handle to bend it. A steep start is quick, and a shallow one buys time.",
     }
+  }
+}
+
+// It's none once the reason has passed.
+pub fn on_undo(game: Game, refusal: UndoRefusal) -> Advice? {
+  match refusal {
+    :no_step => Advice {
+      headline: "There's nothing to undo.",
+      detail: "Undo takes back a bend, but never a flick.",
+      mood: :bad,
+    }
+    :occupied(slide) if game.is_occupied(slide) => Advice {
+      headline: "Slide {slide.number()} is in use.",
+      detail: "You can undo its bend once it's empty.",
+      mood: :bad,
+    }
+    :occupied(_) => none
   }
 }
 

@@ -21,15 +21,27 @@ dd { margin: 0; font-size: 1.3rem; font-weight: 700; font-variant-numeric: tabul
 }
 
 .tools { display: flex }
-.back { flex: none; color: var(--cream); background: var(--velvet) }
+.back, .undo { flex: none; color: var(--cream); background: var(--velvet) }
 
 .tall .stage { align-self: start; width: min(100%, max((100dvh - 7.25rem) * 740 / 1380, 16rem)) }
+
+@media (max-width: 52rem) {
+  header { gap: 0.75rem }
+}
 
 @media (max-width: 46rem) {
   header { gap: 0.5rem; padding: 0.2rem 0.25rem 0.2rem 0.75rem }
   h1 { font-size: 1rem; line-height: 1.1 }
   dl .rate { display: none }
-  .back { padding-inline: 0.5rem; font-size: 0.8rem }
+  .back, .undo { padding-inline: 0.5rem; font-size: 0.8rem }
+}
+
+/* The score has room for its thousands, so that the header doesn't grow during a game. */
+@media (max-width: 28rem) {
+  dl div { flex-direction: column; align-items: center; gap: 0; line-height: 1 }
+  dt { font-size: 0.7rem }
+  #score { min-width: 5ch; font-size: 1.1rem; text-align: center }
+  .undo :global(svg) { display: none }
 }
 
 @media (max-height: 30rem) {

@@ -5,6 +5,7 @@ import ./board/board { Board }
 import ./board/screen
 import ./coach { Coach }
 import ./dialogs { Dialogs }
+import ./hand
 import ./keys
 import ./puzzles/puzzle_page { PuzzlePage }
 import ./puzzles/workshop
@@ -24,6 +25,7 @@ view Page() {
         </button>
       } else {
         <Figures/>
+        <button class="undo" on.click={hand.undo()}><Icon name={icons.undo_2}/>"Undo"</button>
       }
       <div class="tools">
         <Tool label="Pause" icon={icons.pause} on.press={session.open(:pause)}/>

@@ -3,7 +3,10 @@ import ./hand
 import ./session
 
 pub view Coach() {
-  live said = if hand.preview is some(seen) {
+  live said = if session.undo_refusal is some(refusal)
+      and advice.on_undo(session.current, refusal) is some(reason) {
+    reason
+  } else if hand.preview is some(seen) {
     advice.on_preview(session.current, seen)
   } else if hand.gripped is some(grip) {
     advice.on_bending(session.current, grip.slide, hand.refused is not none)

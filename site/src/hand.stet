@@ -21,6 +21,9 @@ var held: Press? = none
 var pointer = Point(0.0, 0.0)
 var target = Target.nothing
 
+// The latest drag's number, by which its bends make one step.
+var drag_number = 0
+
 // The shape that a handle is being pulled toward, if it would strand a bead.
 pub var refused: Curve? = none
 
@@ -41,6 +44,7 @@ fn is_another_pointer(pointer_id: Int) -> Bool {
 }
 
 pub fn look_at(next: Target) {
+  if next != @target and next != :nothing { session.dismiss_refusal() }
   @target = next
   @refused = none
 }
@@ -55,6 +59,7 @@ pub fn press(plan: Layout, pointer_id: Int, place: Point) {
   if plan.grip_at(session.current, place) is some(grip) {
     offset = grip.place(session.current).minus(place)
     @held = Press { pointer_id, gesture: :bending(Bending { grip, offset }) }
+    @drag_number += 1
     look_at(:handle(grip))
   } else {
     aiming = Aiming {
@@ -71,7 +76,7 @@ pub fn move(plan: Layout, pointer_id: Int, place: Point) {
   if is_another_pointer(pointer_id) { return }
   @pointer = place
   match @held?.gesture {
-    some(:bending(bending)) => pull(bending.grip, place.plus(bending.offset))
+    some(:bending(bending)) => pull(bending.grip, place.plus(bending.offset), @drag_number)
     some(:aiming(_)) => look_at(slide_at(plan, place))
     none => look_at(anything_at(plan, place))
   }
@@ -106,13 +111,19 @@ pub fn let_go() {
   look_away()
 }
 
-pub fn nudge(grip: Grip, step: Point) { pull(grip, grip.place(session.current).plus(step)) }
+pub fn nudge(grip: Grip, step: Point) { pull(grip, grip.place(session.current).plus(step), none) }
 
-fn pull(grip: Grip, to: Point) {
+// A handle that's being held is let go, or else it would bend the slide straight back.
+pub fn undo() {
+  if session.undo() and @held?.gesture is some(:bending(_)) { @held = none }
+  @refused = none
+}
+
+fn pull(grip: Grip, to: Point, drag: Int?) {
   look_at(:handle(grip))
   before = session.current.slide(grip.slide)
   wanted = before.shape.pulled(grip.handle, to)
-  was_free = session.bend(grip.slide, before.bent_toward(grip.handle, to))
+  was_free = session.bend(grip.slide, before.bent_toward(grip.handle, to), drag)
   if was_free and Slide.along(wanted) is none { @refused = wanted }
 }
 

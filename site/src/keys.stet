@@ -1,5 +1,6 @@
 // The keyboard's shortcuts.
 import widgets/shortcuts { Command }
+import ./hand
 import ./puzzles/bending
 import ./puzzles/workshop
 import ./rules/game { SlideId, all_slides }
@@ -29,6 +30,6 @@ pub fn press(key: KeyEvent) {
   match @listener.press(key, commands) else return {
     :flick(slide) => if not workshop.is_open { session.flick(slide) }
     :open(dialog) => session.open(dialog)
-    :undo => if workshop.is_open { bending.undo() }
+    :undo => if workshop.is_open { bending.undo() } else { hand.undo() }
   }
 }

@@ -1,5 +1,6 @@
 // The game that's being played, and the clock that drives it.
 import ./best
+import ./rules/bends { Bends, UndoRefusal }
 import ./rules/game { Game, SlideId }
 import ./rules/hopper { Pace }
 import ./rules/slide { Slide }
@@ -13,6 +14,10 @@ pub type Dialog = pause | help | results
 
 pub var current = new_game(:gentle)
 pub var dialog: Dialog? = none
+var history = Bends()
+
+// Why Undo couldn't act. That's said in place of the advice, so it mustn't stay long.
+pub var undo_refusal: UndoRefusal? = none
 
 // Nothing moves until the first flick, which leaves time to look around.
 live is_running = @current.has_begun() and @dialog is none
@@ -23,7 +28,9 @@ pub fn choose(pace: Pace) { @current.choose(pace) }
 
 pub fn start_over() {
   @current = new_game(@current.hopper.pace)
+  @history = Bends()
   @dialog = none
+  dismiss_refusal()
 }
 
 pub fn open(wanted: Dialog) { @dialog = wanted }
@@ -31,11 +38,32 @@ pub fn open(wanted: Dialog) { @dialog = wanted }
 pub fn resume() { @dialog = none }
 
 pub fn flick(onto: SlideId) {
+  dismiss_refusal()
   if @dialog is none and @current.flick(onto) { sound.play_flick() }
 }
 
 // Returns false if the slide can't be bent just now.
-pub fn bend(id: SlideId, take bent: Slide) -> Bool { @dialog is none and @current.bend(id, bent) }
+pub fn bend(id: SlideId, take bent: Slide, drag: Int?) -> Bool {
+  dismiss_refusal()
+  @dialog is none and @history.bend(edit @current, id, bent, drag)
+}
+
+// Returns false if no step can be taken back.
+pub fn undo() -> Bool {
+  if @dialog is not none { return false }
+  @undo_refusal = @history.undo(edit @current)
+  dismiss_refusal_soon()
+  @undo_refusal is none
+}
+
+pub fn dismiss_refusal() { @undo_refusal = none }
+
+action dismiss_refusal_soon() {
+  restart if running
+
+  await sleep(4s)
+  dismiss_refusal()
+}
 
 task keep_time {
   run while @is_running

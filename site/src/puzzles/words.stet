@@ -7,7 +7,15 @@ import ../rules/forecast { Miss, finish_ms, first_miss }
 import ../rules/plan { Change, Plan }
 import ../rules/puzzle { Limit }
 
-pub type Notice = usual | hinted | started | running | stranding | limited(Lane, Limit) | no_step | unsaved
+pub type Notice =
+  | usual
+  | hinted
+  | started
+  | running
+  | stranding
+  | limited(Lane, Limit)
+  | no_step
+  | unsaved
 
 pub fn notice_of(change: Change, refusal: Refusal?) -> Notice {
   match (change, refusal) {
