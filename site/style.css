@@ -26,6 +26,9 @@ dialog::backdrop { background: #0b081a99 }
 dialog kbd { color: var(--cream); border-color: var(--dim) }
 dialog h2 { font: italic 500 2rem var(--font-heading) }
 
+/* A toast stays clear of the buttons at the foot of a dialog. */
+.toasts { --toasts-inset: auto 1rem 5rem auto }
+
 .calm { --mood: var(--cream) }
 .good { --mood: var(--right) }
 .hopeful { --mood: var(--brass) }

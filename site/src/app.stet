@@ -1,5 +1,6 @@
 import icons { Icon }
 import site
+import widgets/toasts { ToastList }
 import widgets/tooltips { Tooltips }
 import ./board/board { Board }
 import ./board/screen
@@ -47,6 +48,7 @@ view Page() {
       </div>
     }
     <Dialogs/>
+    <ToastList/>
     <Tooltips/>
   </main>
 }

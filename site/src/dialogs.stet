@@ -1,6 +1,7 @@
 // The dialogs that cover the board.
 import widgets/dialog { Dialog }
 import widgets/shortcuts { KeyCaps }
+import ./keys
 import ./puzzles/workshop
 import ./results { PuzzleResult, Results }
 import ./rules/game { hooks }
@@ -21,7 +22,10 @@ view Pause() {
   <Dialog
     aria-label="Paused"
     on.close={session.resume()}
-    on.keydown={if shortcuts.keys_of(event) == "p" and not event.repeat { session.resume() }}
+    on.keydown={
+      if shortcuts.keys_of(event) == "p" and not event.repeat { session.resume() }
+      keys.press_in_dialog(event)
+    }
   >
     <h2>"Paused"</h2>
     <p>"The beads will wait where they are."</p>
@@ -44,7 +48,11 @@ view Pause() {
 }
 
 view Help() {
-  <Dialog aria-label="The rules" on.close={session.resume()}>
+  <Dialog
+    aria-label="The rules"
+    on.close={session.resume()}
+    on.keydown={keys.press_in_dialog(event)}
+  >
     <h2>"How to play"</h2>
     if workshop.is_open { <PuzzleRules/> <HopperRules/> } else { <HopperRules/> <PuzzleRules/> }
     <footer class="pinned">
@@ -69,6 +77,11 @@ view HopperRules() {
     <dd>
       "Drag the handles of an empty slide, or move them with the arrow keys. As the hopper speeds up, you'll want your slow slides less slow."
     </dd>
+    <dt>"Undo"</dt>
+    <dd>
+      "Undo, or " <KeyCaps keys={keys.undo_keys}/>
+      ", takes back your last drag or arrow press, and then the one before. The slide has to be empty, and the hopper doesn't wait. A flick can't be taken back."
+    </dd>
     <dt>"Keep up"</dt>
     <dd>
       "The tray holds {tray_size} beads, and one more spills the front one onto a gold slide. "
@@ -92,6 +105,11 @@ view PuzzleRules() {
     <dt>"Plan"</dt>
     <dd>
       "The beads leave in order, one on each beat. Give each a slide, and bend the slides by their handles. A fixed slide can't be bent, and a closed one can't be bent or used. Hint picks each bead's slide, and leaves the bending to you."
+    </dd>
+    <dt>"Undo"</dt>
+    <dd>
+      "Undo, or " <KeyCaps keys={keys.undo_keys}/>
+      ", takes back your last change to the plan, even Hint or Start over, and then the one before. It forgets them when you leave the puzzle, and there's no redo."
     </dd>
     <dt>"Forecast"</dt>
     <dd>

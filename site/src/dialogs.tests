@@ -36,6 +36,19 @@ test "nothing moves or can be flicked behind a dialog" {
   expect tab.texts(css(".arrival[data-place='0']")) == ["2.1 s"]
 }
 
+test "Undo changes nothing behind a dialog, and the page says why" {
+  (opener, closer) = each(("Pause", "Carry on"), ("How to play", "Got it"))
+  tab = open_tab("/")
+  tab.press_in("Slide 1's upper handle", "up")
+  tab.click(opener)
+  tab.press("ctrl+z")
+  expect tab.is_visible("Undo can't act while a dialog is open.")
+  tab.click(closer)
+  expect tab.texts(css(".trip"))[0] == "7.9 s"
+  tab.press("ctrl+z")
+  expect tab.texts(css(".trip"))[0] == "7.1 s"
+}
+
 test "P pauses and carries on, and leaving the tab pauses" {
   tab = open_tab("/")
   flick(tab, 2)
@@ -103,9 +116,10 @@ test "the rules explain puzzles, and begin with them while one is open" {
   tab = open_tab("/")
   tab.click("How to play")
   expect tab.texts(css("dialog h3")) == ["The hopper game", "Puzzles"]
+  expect tab.texts(css(".rules dt")) == ["Flick", "Overtake", "Bend", "Undo", "Keep up", "Score"]
   tab.click("Got it")
   tab.click("Puzzles")
   tab.click("How to play")
   expect tab.texts(css("dialog h3")) == ["Puzzles", "The hopper game"]
-  expect tab.texts(css(".puzzle-rules dt")) == ["Choose", "Plan", "Forecast", "Run"]
+  expect tab.texts(css(".puzzle-rules dt")) == ["Choose", "Plan", "Undo", "Forecast", "Run"]
 }

@@ -2,6 +2,7 @@ import widgets/dialog { AlertDialog }
 import ./best
 import ./board/drawing { hundredths, seconds }
 import ./board/rail { Hanging }
+import ./keys
 import ./puzzles/workshop
 import ./rules/forecast { finish_ms }
 import ./rules/run { Run, Verdict }
@@ -20,7 +21,12 @@ pub view Results() {
   live finished = session.current.rail
   live flawless = @finished.count(hung => hung.is_flawless())
 
-  <AlertDialog class="results" aria-label="Results" on.close={session.start_over()}>
+  <AlertDialog
+    class="results"
+    aria-label="Results"
+    on.close={session.start_over()}
+    on.keydown={keys.press_in_dialog(event)}
+  >
     <h2>{praise(@flawless)}</h2>
     <div class="gallery">
       for index, hung in @finished key index {
@@ -52,7 +58,12 @@ pub view PuzzleResult(run: Run) {
   puzzle = run.plan.puzzle
   goes_on = verdict != :unsolved and puzzle.next() is not none
 
-  <AlertDialog class="results" aria-label="Result" on.close={workshop.stop()}>
+  <AlertDialog
+    class="results"
+    aria-label="Result"
+    on.close={workshop.stop()}
+    on.keydown={keys.press_in_dialog(event)}
+  >
     <h2>{headline_for(verdict)}</h2>
     <div class="gallery"><svg viewBox="-62 2 124 120"><Hanging hung={run.necklace}/></svg></div>
     <dl>

@@ -75,6 +75,8 @@ test "a full rail ends the game, and the score is kept for that pace alone" {
   // Every bead took a gold slide, so none overtook.
   right = tab.count(css(".board .hung, .threaded")) - tab.count(css(".board .mistake"))
   expect right > 0 and tab.count(css(".gallery .hanging")) == 9
+  tab.press("ctrl+z")
+  expect tab.is_visible("Undo can't act while a dialog is open.")
   expect tab.texts(css(".results dd")) == ["{right * 10}", "0 of 9", "{right * 10}"]
 
   tab.click("Play again")

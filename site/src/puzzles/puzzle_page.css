@@ -45,7 +45,7 @@ p { margin: 0; font-size: clamp(0.8rem, 2.2dvh, 1rem); line-height: 1.25 }
 .notice { color: var(--dim) }
 .refusal { color: var(--wrong); font-weight: 600 }
 
-.buttons { display: flex; align-self: start; gap: 0.5rem }
+.buttons { display: flex; flex-wrap: wrap; align-self: start; gap: 0.5rem }
 .buttons button { flex: 1 }
 .buttons button:not(.primary) { color: var(--cream); background: var(--velvet) }
 

@@ -51,7 +51,10 @@ test "case 2: Undo brings back a plan after Start over, and spares what its run 
   tab.click("Undo")
   expect lanes_of(tab) == [Lane.silver, :copper]
   expect run(tab) == ["Solved, and you made par", "7.86 s"]
+  tab.press("ctrl+z")
+  expect tab.is_visible("Undo can't act while a dialog is open.")
   tab.click("Keep planning")
+  expect trip_times(tab)[0] == "7.86 s"
   tab.click("Undo")
   expect trip_times(tab) == unbent
   expect standing(tab, 1) == "Puzzle 1, par made" and best(tab) == ["7.86 s"]
