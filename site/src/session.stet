@@ -50,6 +50,9 @@ pub fn bend(id: SlideId, take bent: Slide, drag: Int?) -> Bool {
 
 // Returns false if no step can be taken back.
 pub fn undo() -> Bool {
+  // The best scores are safe from it.
+  claim never uses Storage.set
+
   if @dialog is not none { return false }
   @undo_refusal = @history.undo(edit @current)
   dismiss_refusal_soon()

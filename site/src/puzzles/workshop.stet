@@ -67,6 +67,9 @@ pub fn apply(change: Change, drag: Int? = none) -> Bool {
 
 // Returns false if no step can be taken back.
 pub fn undo() -> Bool {
+  // All that it can store is the plan, so hooks and best times are safe from it.
+  claim never uses Storage.set except [kept.keep]
+
   if session.dialog is not none { return false }
   refusal = @current.undo()
   @notice = words.notice_of_undo(refusal)

@@ -63,3 +63,12 @@ pub fn Sketch.plan_for(self, puzzle: Puzzle) -> Plan? {
 
   plan
 }
+
+// Undo remembers only a plan's sketch, which gives back that very plan, with its times.
+pub proof fn comes_back_from_its_sketch(plan: Plan) {
+  claim if Sketch.of(plan).plan_for(plan.puzzle) returns found {
+    found is some(again)
+      and again.lanes == plan.lanes
+      and every lane: Lane { identical(again.slide(lane), plan.slide(lane)) }
+  }
+}

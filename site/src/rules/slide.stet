@@ -13,6 +13,8 @@ pub type Slide { pub readonly shape: Curve, pub readonly ride_ms: RideMs, motion
   // The ride that's drawn is along this shape, and takes this time.
   claim @motion.rides(@shape)
   claim (@motion.total_seconds() * 1000.0).round().to_int() == some(@ride_ms)
+  // The shape alone settles the ride.
+  claim identical(@motion, Frozen.of(Motion(@shape)))
 
 // The only way to make a slide. It's none if the shape would strand a bead.
 pub fn Slide.along(shape: Curve) -> Slide? {
@@ -25,6 +27,11 @@ pub fn Slide.along(shape: Curve) -> Slide? {
   motion = Motion(shape)
   ms = try (motion.total_seconds() * 1000.0).round().to_int()
   Slide { shape, ride_ms: try RideMs.of(ms), motion: Frozen.of(motion) }
+}
+
+// Undo remembers only a slide's shape, which gives back that very slide, with its time.
+pub proof fn comes_back_from_its_shape(slide: Slide) {
+  claim Slide.along(slide.shape) is some(again) and identical(again, slide)
 }
 
 spec fn lasts_up_to(shape: Curve, limit_ms: Int) -> Bool {
