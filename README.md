@@ -17,6 +17,7 @@ experimental, and has been tried only in Chromium.
   later one overtook it.
 - **Overtake.** Send an early bead down a shallow slide, and the next one down a steep swoop.
 - **Bend** an empty slide by dragging its handles, or with the arrow keys.
+- **Undo** a bend with the button, Ctrl+Z or Cmd+Z. Its rules are below.
 - **Keep up.** The tray holds three beads, and a fourth spills the front one onto a gold slide. The
   tray turns red a beat before that.
 - A right bead earns 10, and 5 more for each bead that it overtook. A flawless necklace adds 50.
@@ -105,7 +106,8 @@ there, and never takes back a flick, a landing, a score, a hook or a best time.
   a puzzle the forecast follows, and the browser keeps the plan as it then stands.
 - **It can't act** if there's no step, if a bead is on the newest step's slide, while a puzzle runs,
   or while a dialog is open. It then changes nothing, and the page says why. The step waits, and
-  isn't skipped for an older one.
+  isn't skipped for an older one. In the hopper game the reason takes the advice's place for up to
+  four seconds, or until you flick, bend or point at something else.
 - **During a drag,** Undo lets go of the handle, and what has been dragged so far is the newest step.
   Another step that's made during a drag cuts the drag in two.
 - **Steps are forgotten** by a new hopper game, by opening a puzzle, and by a reload. A puzzle's steps
@@ -211,6 +213,20 @@ isn't lost to a later run. Drawing the hook, and that "Stop" or leaving ends a r
 slides and shapes if it keeps every rule, and otherwise refused. Writing and reading the browser's
 storage, falling back to the first plan, and checking a kept hook are only tested.
 
+**Undo puts back exactly what was there.** It's proved that a change which changes a slide's shape or
+a plan leaves a step with what was there before, that a drag's later changes join its step or cancel
+it, and that nothing else leaves one. It's proved that Undo takes back just the newest step, and
+refuses, changing nothing, exactly when there's none, its slide is occupied or the puzzle has a run.
+A step keeps only shapes and each bead's slide, and it's proved that those give back the very same
+slides, with their rides and times. Which movements of the hand make one drag, when steps are
+forgotten, the refusal behind a dialog, the words and keeping the plan are only tested.
+
+**Undo takes back nothing that was played or earned.** It's proved that in the hopper game it leaves
+the clock, the hopper, the sliding beads, the threads, the rail, the score and every other slide as
+they were, and that it never changes a puzzle's run. The compiler checks that it stores nothing in the
+hopper game, and in a puzzle only through the function that keeps a plan. That the hooks and best
+times on the page stay as they were is only tested.
+
 Also only tested are the jumbling, the deal, the score, the gestures and the dialogs, and that a
 scripted player can make nine flawless necklaces at every pace. Whole games of careless play are
 compared with a plain model. No test listens to the sounds. Hiding the tab is tested to pause the
@@ -219,12 +235,15 @@ game, but the window's losing focus isn't.
 ## The code
 
 site/src/rules has the rules, with no vars or views. Most of the claims are in its game.stet, and
-ledger.stet defines their terms. site/src/board draws the game. session.stet holds the game and its
-clock, and hand.stet the pointer's gestures. site/src/puzzles is the puzzles' screen, where
+ledger.stet defines their terms. Its steps.stet has Undo's steps, which bends.stet keeps for the
+hopper game and bench.stet for a puzzle. site/src/board draws the game. session.stet holds the game
+and its clock, and hand.stet the pointer's gestures. site/src/puzzles is the puzzles' screen, where
 workshop.stet holds the open puzzle and its clock, and kept.stet what the browser keeps.
 
-The page uses Stet's look, dialogs, tabs, tooltips, shortcuts and icons. It leaves out toasts,
-because its messages change with every bead or bend and belong beside the tray or the forecast, and
-the shortcuts' help sheet, which would take nine rows to say "1 to 9". The grid that gives a puzzle's
+The page uses Stet's look, dialogs, tabs, tooltips, shortcuts and icons. It uses a toast only to
+answer Ctrl+Z over a dialog, because its other messages change with every bead or bend and belong
+beside the tray or the forecast. It leaves out the shortcuts' help sheet, which would take nine rows
+to say "1 to 9", and extra/undo, which can't show its newest step without taking it. Undo has to see
+whether that step's slide is empty, and its claims are about the steps. The grid that gives a puzzle's
 beads their slides is plain radio buttons. It isn't a data table, since it has no records to sort or
 filter, or a sortable board, since the beads' order is set.
