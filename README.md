@@ -171,7 +171,7 @@ game is over just when the slides are empty too. That a game gets that far is on
 
 **An occupied slide can't be bent.** It's proved that a bend is refused exactly when a bead is on
 that slide, that otherwise the named slide gets the new shape and no other slide, bead or necklace
-changes, and that no other move in a game changes a slide.
+changes, and that no other move in a game changes a slide. Undo makes such a bend, so it's bound too.
 
 **No slide can strand a bead.** It's proved, in exact arithmetic, that every slide's curve stays
 below its start. It's proved that the floating-point curve which is ridden has the same depth, to
