@@ -126,111 +126,139 @@ there, and never takes back a flick, a landing, a score, a hook or a best time.
 
 ## The rules, and how they're checked
 
-The proofs are about site/src/rules, and about calls that return, so they don't rule out a panic or
-a hang. That the page passes the rules the right slide and the right time, and draws what they say,
-is only tested.
+The proofs are about the rules in site/src/rules. They leave three gaps in everything below.
 
-**Travel time comes from gravity and the slide's curve.** It's proved that a slide's ride is worked
-out from 1,000 points on its own curve, and that a bead's speed at each is the speed that its fall
-gives it. Adding those up to a time, and placing a bead between them, are only tested: against the
-formula for an inclined plane, against the cycloid that no slide may beat, and to within 0.5% against
-a separate simulation of Newton's law, on generated curves and on the highest humps that are allowed.
+- **The page is only tested.** That covers its gestures, clock, pausing and dialogs, whether it hands
+  the rules the right slide and time, and all that it draws and says.
+- **What the browser keeps is only tested.** No proof says that a plan, a hook or a best time is
+  saved, or that one tab won't overwrite another's. REVIEWS.md has cases where they're lost.
+- **A panic or a hang isn't ruled out.**
 
-**The preview agrees with the ride.** It's proved that a flick takes the tray's front bead, puts it
-on the chosen slide with the landing time and the place in line that the preview gave, and leaves
-the other beads and bays alone. It's proved that the bead stays there until that very millisecond,
-and is then threaded in that bay, however the time is cut into frames. It's proved that the preview
-calls a bead right exactly when the necklace on show wants it in that place, wants the beads that
-are sliding ahead of it in theirs, and none would be displaced. It's proved that a right place which
-would displace beads is reported as that, with their number. It's proved that the place which a bead
-is said to be wanted in is empty and has that bead in its pattern, and that some place is named
-whenever the next free one wants it. The other verdicts, apart from the rescue below, are only
-tested. So are the page's colors, words, tags and strobes. Its times and strobes are read back for
-all nine slides against the wires that are drawn.
+### Slides
 
-**A rescue is promised only when it's in reach.** Which of its kind's places a bead is meant for, and
-so which beads are wanted earlier, is only tested. Given those, it's proved that an early bead has
-the promise exactly when the rule above allows it, with drop times that follow the hopper's beats,
-and is otherwise too early. It's proved that the place N further on wants the bead, and that the bay
-has a slide that's over half a second quicker. The choice of remedy and the words with nothing
-pointed at are only tested, against a plain model through whole generated games.
+**Travel time comes from gravity and the slide's curve.**
+- Proved: a ride is worked out from 1,000 points on the slide's own curve, and at each a bead has the
+  speed that its fall gives it.
+- Only tested: adding those up to a time, and where a bead is between them. The tests use the formula
+  for a straight slope, and the cycloid, which no slide may beat. Times also agree to within 0.5% with
+  a separate simulation of Newton's law, on generated curves and on the highest humps allowed.
 
-**Beads are threaded in the order they arrive.** It's proved that each bay's beads are in order of
-landing time, from one necklace to the next. It's proved that a flicked bead lines up behind any
-that it ties with, and that each landing takes the first in line.
+**No slide can strand a bead.**
+- Proved: every slide stays below its start, and a bead is moving at all 1,000 points of its ride,
+  even with the computer's rounding. A shape is refused exactly when it doesn't set off downhill, it
+  climbs back to the height of its start, or its ride isn't between 1 ms and 15 s.
+- Only tested: where a handle stops when it's pulled too far.
 
-**No bead is lost or doubled.** It's proved that beads leave the hopper only from the front, and that
-a bay's slides, its thread and its necklaces on the rail hold exactly the beads that were sent to it.
-It's proved that a tray spills only if it was already jammed a beat before. That a jammed tray turns
-red and does spill, and onto the bead's own gold slide, is only tested.
+**An occupied slide can't be bent.**
+- Proved: in the hopper game, a bend is refused exactly when a bead is on that slide. Otherwise that
+  slide gets the new shape, and no other slide, bead or necklace changes. Only a bend changes a
+  slide, so this holds for Undo too.
 
-**Finished necklaces hang with their mistakes.** It's proved that a necklace hangs as soon as it's
-finished and no sooner, with the pattern and the beads that it had on the thread, and that it never
-changes or leaves its hook. It's proved that no bead leaves the hopper once nine hang, and that the
-game is over just when the slides are empty too. That a game gets that far is only tested.
+### The hopper game
 
-**An occupied slide can't be bent.** It's proved that a bend is refused exactly when a bead is on
-that slide, that otherwise the named slide gets the new shape and no other slide, bead or necklace
-changes, and that no other move in a game changes a slide. Undo makes such a bend, so it's bound too.
+**The preview agrees with the ride.**
+- Proved: a flick puts the tray's front bead on the chosen slide, with the landing time and the place
+  in line that the preview gave, and leaves the other beads and bays alone. The bead is threaded in
+  that bay at that very millisecond, at any frame rate.
 
-**No slide can strand a bead.** It's proved, in exact arithmetic, that every slide's curve stays
-below its start. It's proved that the floating-point curve which is ridden has the same depth, to
-within 1e-10, at every millionth of the way, and that a bead is moving at all 1,000 points of its
-ride. It's proved that a shape is refused only if it doesn't set off downhill, climbs back to the
-height of its start, or is timed at anything but 1 ms to 15 s, and always in those cases. That the
-drawn wire is the same curve, and where a handle stops when it's pulled too far, are only tested.
+**The preview says whether a bead would be right.**
+- Proved: it calls a bead right (green) exactly when the necklace on show wants it in that place,
+  the beads sliding ahead of it are right too, and it would displace none. If its place is right but
+  it would displace beads, the preview counts them correctly.
+- Proved: a place that's said to want the bead is empty, and does want that kind. Some place is
+  named whenever the one behind all the sliding beads wants it.
+- Only tested: the other verdicts, such as "too late", apart from the rescue below.
 
-**The hopper gradually speeds up.** It's proved of the formula for a beat's length that it never
-grows, never shrinks by over 2% at once, and has halved after 60 beats. It's proved that the hopper's
-beats keep to that formula on the game's clock until it shuts, and that its pace can't be changed
-after the first flick. That a bead drops on each beat, unless the hopper has run out, is only tested.
+**A rescue is promised only when it's in reach.**
+- Proved: an early bead is told that it "comes right if you send N beads past it" exactly when "What
+  the preview promises" allows that, and is otherwise too early. The place N further on does want it,
+  and the bay has a slide that's over half a second quicker.
+- Only tested: which place a bead is meant for, and so which beads are wanted earlier. The proof takes
+  those as given. The choice of remedy is only tested too.
 
-**A puzzle's run is its forecast.** It's proved that the forecast has each of the puzzle's beads
-once, flicked on its beat, and landing after the hop and its planned slide's ride. It's proved that
-they're in order of landing, with a dead heat to the earlier flick, and that the finishing time, the
-first wrong place and its lateness are as described above. It's proved that a run's thread has just
-the forecast's beads whose time has come, in that order and with those times, however the time is
-cut into frames. Puzzles use the same slides, so what's proved above of gravity and stranding holds
-in them too. The tags, the words, their rounding and pausing are only tested, and so is that a run
-threads what the hopper game's bay would.
+**Beads are threaded in the order they arrive.**
+- Proved: each bay's beads are threaded in order of landing time, even from one necklace to the next.
+  A flicked bead lines up behind any that it ties with, and each landing takes the first in line.
 
-**A plan keeps to its limits.** It's proved that no plan gives a bead a closed slide or has a fixed
-or closed one bent, that a plan refuses no other change, that a hint bends nothing, and that
-nothing changes the plan during a run. That a change reaches the plan at other times, and that the
-table of puzzles and limits is the owner's, are only tested.
+**No bead is lost or doubled.**
+- Proved: beads leave the hopper only from the front. A bay's slides, its thread and its necklaces on
+  the rail hold exactly the beads that were sent to it.
 
-**Every par can be made, and only by bending.** This isn't proved. One test tries every way to give
-each puzzle's beads unbent slides. Another makes each par on the page, with the hint and the arrow
-keys.
+**A spill comes with a beat's warning.**
+- Proved: only a full tray spills, and only if it was already jammed a beat before. Jammed means
+  full, with another bead waiting to drop.
+- Only tested: that a jammed tray does spill, and onto the gold slide of the bead's own bay.
 
-**Only a finished run earns anything.** It's proved that a run has no verdict until its last bead
-lands, and then solves the puzzle or makes par exactly as described above. It's proved that an
-unfinished run leaves a hook alone, that one with mistakes hangs unless the puzzle is solved, that
-the best time is the least of the solving runs', and that the mark is won just by making par and
-isn't lost to a later run. Drawing the hook, and that "Stop" or leaving ends a run, are only tested.
+**Finished necklaces hang with their mistakes.**
+- Proved: a necklace hangs as soon as it's finished and no sooner, just as it was on the thread, and
+  never changes or leaves its hook. No bead leaves the hopper once nine hang, and the game is over
+  exactly when the slides are empty too.
+- Only tested: that a game gets that far.
 
-**A kept plan can't break a rule.** Once it has been read, it's proved to be restored with its own
-slides and shapes if it keeps every rule, and otherwise refused. Writing and reading the browser's
-storage, falling back to the first plan, and checking a kept hook are only tested.
+**The hopper gradually speeds up.**
+- Proved: until the hopper shuts, no beat is longer than the one before or over 2% shorter, and after
+  60 beats they're half as long. The pace can't be changed after the first flick.
+- Only tested: that a bead drops on each beat, unless the hopper has run out.
 
-**Undo puts back exactly what was there.** It's proved that a change which changes a slide's shape or
-a plan leaves a step with what was there before, that a drag's later changes join its step or cancel
-it, and that nothing else leaves one. It's proved that Undo takes back just the newest step, and
-refuses, changing nothing, exactly when there's none, its slide is occupied or the puzzle has a run.
-A step keeps only shapes and each bead's slide, and it's proved that those give back the very same
-slides, with their rides and times. Which movements of the hand make one drag, when steps are
-forgotten, the refusal behind a dialog, the words and keeping the plan are only tested.
+The jumbling, the deal and the score are only tested. Whole games of careless play are compared with
+a plain model, and a scripted player makes nine flawless necklaces at every pace.
 
-**Undo takes back nothing that was played or earned.** It's proved that in the hopper game it leaves
-the clock, the hopper, the sliding beads, the threads, the rail, the score and every other slide as
-they were, and that it never changes a puzzle's run. The compiler checks that it stores nothing in the
-hopper game, and in a puzzle only through the function that keeps a plan. That the hooks and best
-times on the page stay as they were is only tested.
+### Puzzles
 
-Also only tested are the jumbling, the deal, the score, the gestures and the dialogs, and that a
-scripted player can make nine flawless necklaces at every pace. Whole games of careless play are
-compared with a plain model. No test listens to the sounds. Hiding the tab is tested to pause the
-game, but the window's losing focus isn't.
+**A run is its forecast.**
+- Proved: the forecast has each of the puzzle's beads once, flicked on its beat, and landing after
+  the hop and its planned slide's ride. They're in order of landing, and a dead heat goes to the
+  earlier flick. It works out the finishing time, the first wrong place and the wanted bead's
+  lateness as "Puzzles" above describes. A run threads just the forecast's beads, in that order and
+  at those times, at any frame rate.
+- Only tested: rounding the times, and that a run threads what the hopper game's bay would.
+
+**A plan keeps to its limits.**
+- Proved: no plan gives a bead a closed slide, or has a fixed or closed one bent, and a plan refuses
+  no other change. A hint bends nothing. Nothing changes the plan during a run.
+- Only tested: that a change reaches the plan when there's no run, and that the nine puzzles and
+  their limits are the ones that the owner asked for.
+
+**Every par can be made, and only by bending.**
+- Only tested: one test tries every way to give each puzzle's beads unbent slides. Another makes each
+  par on the page, with the hint and the arrow keys.
+
+**Only a finished run earns anything.**
+- Proved: a run has no result until its last bead lands, and then solves the puzzle or makes par
+  exactly as "Puzzles" above describes.
+- Proved, of what one run does to the hook that it's given: an unfinished run changes nothing, and
+  one with mistakes hangs unless the puzzle is solved. A solving run leaves the better of its own time
+  and the best. Only making par wins the mark, and the run never takes it away.
+- Only tested: that a run is given the newest hook, so a mark or a best time isn't proved to last.
+  That "Stop" or leaving ends a run is only tested too.
+
+**A kept plan can't break a rule.**
+- Proved: once a kept plan has been read, it's restored with its own slides and shapes if it keeps
+  every rule, and is otherwise refused.
+- Only tested: falling back to the first plan, and checking a kept hook. That check catches only some
+  impossible best times.
+
+### Undo
+
+**Undo puts back exactly what was there.**
+- Proved: each change to a slide's shape or to a plan leaves a step, and nothing else does. A whole
+  drag leaves one step, or none if it ends where it began. Undo takes back just the newest step, and
+  gives back the very same slides, with the same times. It refuses, and changes nothing, exactly when
+  there's no step, the step's slide is occupied, or the puzzle has a run.
+- Only tested: which movements of the hand make one drag, when steps are forgotten, and that Undo also
+  refuses while a dialog is open.
+
+**Undo takes back nothing that was played or earned.**
+- Proved: in the hopper game it leaves the clock, the hopper, the sliding beads, the threads, the
+  rail, the score and every other slide as they were. It never changes a puzzle's run.
+- Checked by the compiler: it saves nothing in the hopper game, and in a puzzle it saves only through
+  the function that keeps a plan.
+- Only tested: that keeping a plan leaves the hooks and best times alone.
+
+### Not checked
+
+No test listens to the sounds. A test hides the tab to see that the game pauses, but none takes the
+focus from the window.
 
 ## The code
 
