@@ -37,3 +37,48 @@ test "on a phone the hopper is clear, a pace can be tapped, and a finger drags t
   tab.finger_up()
   expect tray(tab).size == 1 and tab.count(css(".ember .gold.locked")) == 2
 }
+
+fn is_in_window(box: BoundingBox, width: Int, height: Int) -> Bool {
+  0.0 <= box.x <= F64(width) - box.width and 0.0 <= box.y <= F64(height) - box.height
+}
+
+// The box, and all that a fingertip on its middle would cover.
+fn with_fingertip(box: BoundingBox) -> BoundingBox {
+  (width, height) = (max(box.width, 28.0), max(box.height, 28.0))
+  BoundingBox {
+    x: box.x + (box.width - width) / 2.0,
+    y: box.y + (box.height - height) / 2.0,
+    width,
+    height,
+  }
+}
+
+test "in every window that's promised, the beads and the choices are in full view and in reach" {
+  set_time_limit(120s)
+  tab = open_phone(each(0, 1235))
+  for height in [320, 340, 390, 450, 490, 520, 553, 640, 664, 800, 1180] {
+    for width in [320, 360, 390, 417, 450, 515, 568, 600, 620, 667, 768, 770, 844, 1024, 1440] {
+      if width < 667 and height < 520 { continue }
+      tab.resize(width, height)
+      expect faults_in(tab, width, height) == []
+    }
+  }
+}
+
+fn faults_in(tab: BrowserTab, width: Int, height: Int) -> List<Text> {
+  (beads, others) = (tab.bounding_boxes(css(".waiting")), covers(tab))
+  buttons = tab.bounding_boxes(css(".welcome button"))
+  choices = tab.bounding_boxes(css(".welcome button, #best"))
+  words = tab.bounding_boxes(css("header, .coach > *"))
+  checks = [
+    ("a bead is out of view", beads.any(bead => not is_in_window(bead, width, height))),
+    ("a bead is covered", beads.any(bead => others.any(other => other.overlaps(bead)))),
+    ("the front bead is crowded", buttons.any(button => button.overlaps(with_fingertip(beads[0])))),
+    ("a choice is out of view", choices.any(choice => not is_in_window(choice, width, height))),
+    ("a choice covers words", choices.any(choice => words.any(other => other.overlaps(choice)))),
+    ("a button is small", buttons.any(button => button.width < 44.0 or button.height < 36.0)),
+    ("the page scrolls sideways", tab.overflows_horizontally(css("html"))),
+  ]
+
+  checks.filter(check => check.1).map(check => "{width} by {height}: {check.0}")
+}
