@@ -26,9 +26,11 @@ test "on a phone the hopper is clear, a pace can be tapped, and a finger drags t
     expect not others.any(other => other.overlaps(bead))
   }
 
+  buttons = tab.bounding_boxes(css(".welcome button"))
   for pace in ["Brisk", "Gentle"] {
     tab.tap(pace)
     expect tab.texts(css("[aria-pressed='true']")) == [pace]
+    expect tab.bounding_boxes(css(".welcome button")) == buttons
   }
 
   (front, bay) = (tab.bounding_box(css(".front")), place_of(tab, ".bay.ember"))
