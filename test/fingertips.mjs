@@ -48,6 +48,15 @@ async function a_button_flicks_as_the_finger_comes_down(tab) {
   }
 }
 
+async function a_fingertip_that_only_overlaps_a_button_still_presses_it(tab) {
+  await tab.open(844, 340)
+  const { x, y } = await tab.middle(button(3))
+  await tab.touch("touchStart", [{ x, y: y - 10 }])
+  assert.equal(await tab.count(".ember .copper.locked"), 2)
+  await tab.touch("touchEnd")
+  assert.equal(await tab.count(".rider"), 1)
+}
+
 async function the_front_bead_can_be_dragged(tab) {
   for (const best of [0, 1235]) {
     await tab.ask(gentle => localStorage.setItem("best-scores", JSON.stringify({ by_pace: { gentle } })), best)
@@ -63,5 +72,6 @@ async function the_front_bead_can_be_dragged(tab) {
 await with_phone(process.env.SITE, async tab => {
   await every_handle_bends_its_own_slide(tab)
   await a_button_flicks_as_the_finger_comes_down(tab)
+  await a_fingertip_that_only_overlaps_a_button_still_presses_it(tab)
   await the_front_bead_can_be_dragged(tab)
 })

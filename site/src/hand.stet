@@ -72,6 +72,14 @@ pub fn press(plan: Layout, pointer_id: Int, place: Point) {
   }
 }
 
+// A browser sends no click for a second finger, so a finger flicks as soon as it comes down.
+// Returns false if the touch wasn't for a button.
+pub fn touch(plan: Layout, pointer_id: Int, place: Point, grazed: SlideId? = none) -> Bool {
+  touched = plan.button_touched(session.current, place, grazed)
+  if touched is some(id) { session.flick(id) } else { press(plan, pointer_id, place) }
+  touched is not none
+}
+
 pub fn move(plan: Layout, pointer_id: Int, place: Point) {
   if is_another_pointer(pointer_id) { return }
   @pointer = place

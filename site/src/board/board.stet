@@ -1,4 +1,5 @@
 // The whole picture.
+import page
 import ../hand
 import ../rules/bay { Lane }
 import ../rules/bead { Family }
@@ -19,12 +20,21 @@ import ./screen
 import ./slides { GameWire, Riders, SlideButton }
 
 // An event gives pixels on the screen, and the board may be drawn at any size.
-fn place_of(event: PointerEvent) -> Point {
-  Point(event.x, event.y).times(screen.plan.width / event.width)
+pub fn place_of(event: PointerEvent) -> Point {
+  box = page.rect(".board") else panic("the board isn't drawn")
+  Point(event.client_x - box.x, event.client_y - box.y).times(screen.plan.width / box.width)
 }
 
 // Any other press may open a menu, which would swallow the release.
 pub fn is_plain_press(event: PointerEvent) -> Bool { event.button == 0 and not event.ctrl }
+
+fn press(event: PointerEvent) {
+  if event.touch {
+    _ = hand.touch(screen.plan, event.id, place_of(event))
+  } else if is_plain_press(event) {
+    hand.press(screen.plan, event.id, place_of(event))
+  }
+}
 
 pub view Board() {
   <svg
@@ -33,7 +43,7 @@ pub view Board() {
     role="group"
     aria-label="The workbench"
     class.aiming={hand.preview is not none}
-    on.pointerdown={if is_plain_press(event) { hand.press(screen.plan, event.id, place_of(event)) }}
+    on.pointerdown={press(event)}
     on.pointermove={hand.move(screen.plan, event.id, place_of(event))}
     on.pointerup={hand.release(event.id)}
     on.pointerleave={hand.look_away()}

@@ -80,9 +80,21 @@ pub fn Layout.is_on_tray(self, place: Point) -> Bool { place.distance_to(@hopper
 
 // The slide whose button is at `place`, or else the nearest one that's within reach.
 pub fn Layout.slide_at(self, game: Game, place: Point) -> SlideId? {
-  if all_slides.first_where(id => @is_on_button(id, place)) is some(id) { return id }
+  if @button_at(place) is some(id) { return id }
   nearest = try all_slides.min_by(id => @distance_to_slide(game, id, place))
   if @distance_to_slide(game, nearest, place) < slide_reach { nearest } else { none }
+}
+
+// The button that's pressed by a finger whose center is at `place`. A browser gives a touch to any
+// button that the fingertip overlaps. That's `grazed`, and it counts only if nothing else was
+// meant.
+pub fn Layout.button_touched(self, game: Game, place: Point, grazed: SlideId?) -> SlideId? {
+  if @grip_at(game, place) is not none or @is_on_tray(place) { return none }
+  @button_at(place) else grazed
+}
+
+fn Layout.button_at(self, place: Point) -> SlideId? {
+  all_slides.first_where(id => @is_on_button(id, place))
 }
 
 fn Layout.is_on_button(self, id: SlideId, place: Point) -> Bool {

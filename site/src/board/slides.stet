@@ -8,8 +8,10 @@ import ../rules/point { Point }
 import ../rules/slide { Slide }
 import ../session
 import ./beads { GlassBead }
+import ./board
 import ./drawing { move_to, path_of, progress, seconds }
 import ./layout { button_height, button_width }
+import ./screen
 
 const hop_height = 50.0
 
@@ -36,20 +38,26 @@ pub view Wire(lane: Lane, shape: Curve, is_aimed: Bool = false, is_suggested: Bo
 }
 
 pub view SlideButton(id: SlideId) {
-  var was_touched = false
+  var awaits_click = false
   live shape = session.current.slide(id).shape
   live trip_ms = session.current.trip_ms(id)
 
-  // A browser sends no click for a second finger, so a finger flicks as soon as it comes down.
   fn press(event: PointerEvent) {
     event.stop_propagation()
-    @was_touched = event.touch
-    if event.touch { session.flick(id) }
+    @awaits_click = not event.touch
+    if not event.touch { return }
+
+    // A touch that only grazes the button mustn't give it the focus.
+    if not hand.touch(screen.plan, event.id, board.place_of(event), grazed: id) {
+      event.prevent_default()
+    }
   }
 
-  fn click() {
-    if not @was_touched { session.flick(id) }
-    @was_touched = false
+  // A tap has acted already, and its click may come from a handle nearby. A screen reader's click
+  // has no press before it, and a count of 0.
+  fn click(event: PointerEvent) {
+    if @awaits_click or event.click_count == 0 { session.flick(id) }
+    @awaits_click = false
   }
 
   <g
@@ -62,7 +70,7 @@ pub view SlideButton(id: SlideId) {
     on.focus={hand.look_at(:slide(id))}
     on.blur={hand.look_away()}
     on.pointerdown={press(event)}
-    on.click={click()}
+    on.click={click(event)}
     on.keydown.enter={if not event.repeat { session.flick(id) }}
     on.keydown.space.prevent={if not event.repeat { session.flick(id) }}
   >
