@@ -1,5 +1,6 @@
 // Two tabs have puzzle 1 open, and share the browser's storage.
-import test_tabs { BrowserTab }
+import random
+import test_tabs { BrowserTab, css }
 import ../rules/bay { Lane }
 import ../rules/point { Point }
 import ./playing { choose, drag, lanes_of, open_puzzle, send, trip_times }
@@ -31,4 +32,80 @@ test "clicks that change nothing leave another tab's plan, and a real change rep
   send(a, [:copper])
   reload(b)
   expect lanes_of(b) == [Lane.copper, :gold] and trip_times(b) == ["7.08 s", "4.08 s", "3.29 s"]
+}
+
+fn set_storage_full(tabs: [BrowserTab], is_full: Bool) {
+  for tab in tabs { tab.set_storage_full(is_full) }
+}
+
+fn plan_on_show(tab: BrowserTab) -> Text {
+  "{lanes_of(tab).map(lane => lane.name).join(" ")}, {trip_times(tab).join(" ")}"
+}
+
+fn reopen(tab: BrowserTab) {
+  choose(tab, 2)
+  choose(tab, 1)
+}
+
+// Each of these changes some plans, and leaves others as they were.
+type Edit = give_gold | give_copper | hint | start_over | undo | up | press_handle
+
+fn make(tab: BrowserTab, change: Edit) {
+  match change {
+    :give_gold => send(tab, [:gold])
+    :give_copper => send(tab, [:copper])
+    :hint => tab.click("Hint")
+    :start_over => tab.click("Start over")
+    :undo => tab.click("Undo")
+    :up => press_up(tab)
+    :press_handle => drag(tab, :gold, :lower, Point(0.0, 0.0))
+  }
+}
+
+test "whatever two tabs do, a puzzle opens with the last change that the browser could keep" {
+  set_time_limit(120s)
+  var dice = random.new(each(1, 2, 3))
+  tabs = [open_puzzle(1), open_puzzle(1)]
+  var last_kept = plan_on_show(tabs[0]), is_full = false
+
+  // A tab's own plan, if the browser refused it and has kept no other since.
+  var refused: List<Text?> = [none, none]
+  for _ in 0..60 {
+    index = dice.below(2)
+    tab = tabs[index]
+    match dice.below(8) {
+      0 => {
+        is_full = not is_full
+        set_storage_full(tabs, is_full)
+      }
+      1 | 2 => {
+        reopen(tab)
+        expect plan_on_show(tab) == (refused[index] else last_kept)
+      }
+      else => {
+        before = plan_on_show(tab)
+        make(tab, Edit.all[dice.below(Edit.all.size)])
+        after = plan_on_show(tab)
+        if after == before { continue }
+        refused[index] = if is_full { after } else { none }
+        if not is_full { (last_kept, refused) = (after, [none, none]) }
+      }
+    }
+  }
+}
+
+test "a plan that the browser refused gives way to any change that another tab keeps later" {
+  set_time_limit(120s)
+  (a, b) = (open_puzzle(1), open_puzzle(1))
+  send(a, [:silver])
+  set_storage_full([a, b], true)
+  send(a, [:copper])
+  set_storage_full([a, b], false)
+  reopen(a)
+  expect lanes_of(a) == [Lane.copper, :gold]
+
+  // This changes the other tab's plan to just the one that the browser has.
+  send(b, [:silver])
+  reopen(a)
+  expect lanes_of(a) == [Lane.silver, :gold]
 }
