@@ -11,31 +11,62 @@ import ../rules/sketch { Sketch }
 const plan_prefix = "puzzle-plan/"
 const hook_prefix = "puzzle-hook/"
 
-// What the browser refused to keep still lasts until the page is closed.
-var unsaved = Map<Text, Text>()
+// What the browser refused to keep still lasts until the page is closed, unless another tab outdoes
+// it. `in_place_of` is what the browser had at the time.
+data Unsaved { text: Text, in_place_of: Text? }
+
+var unsaved = Map<Text, Unsaved>()
 pub live has_failed = not @unsaved.is_empty()
 
 var hooks = Puzzle.all.map(puzzle => hook_in(Storage.get(:local, hook_key(puzzle)), puzzle))
-live other_tabs = storage.watch(hook_prefix, on.outside_change: read_hooks())
+live other_hooks = storage.watch(hook_prefix, on.outside_change: read_hooks())
+live other_plans = storage.watch(plan_prefix, on.outside_change: forget_older_plans())
 
 fn plan_key(puzzle: Puzzle) -> Text { "{plan_prefix}{puzzle.number()}" }
 
 fn hook_key(puzzle: Puzzle) -> Text { "{hook_prefix}{puzzle.number()}" }
 
-fn load(key: Str) -> Text? {
-  if @unsaved.get(key) is some(text) { text } else { Storage.get(:local, key) }
-}
+fn load(key: Str) -> Text? { @unsaved.get(key)?.text else Storage.get(:local, key) }
 
 fn save(key: Str, text: Str) {
-  if Storage.set(:local, key, text) { _ = @unsaved.swap_remove(key) } else { @unsaved[key] = text }
+  if Storage.set(:local, key, text) {
+    _ = @unsaved.swap_remove(key)
+  } else {
+    @unsaved[key] = Unsaved { text, in_place_of: Storage.get(:local, key) }
+  }
+}
+
+// Whether another tab has saved under this key since the browser refused this tab's text.
+fn has_newer(key: Str) -> Bool {
+  refused = @unsaved.get(key) else return false
+  Storage.get(:local, key) is some(text) and refused.in_place_of != text
+}
+
+fn forget_older_plans() {
+  for puzzle in Puzzle.all {
+    if has_newer(plan_key(puzzle)) { _ = @unsaved.swap_remove(plan_key(puzzle)) }
+  }
 }
 
 pub fn plan_of(puzzle: Puzzle) -> Plan {
+  // This tab may not have heard of another's change yet.
+  forget_older_plans()
   text = load(plan_key(puzzle)) else return Plan(puzzle)
   json.try_decode<Sketch>(text)?.plan_for(puzzle) else Plan(puzzle)
 }
 
-pub fn keep(plan: Plan) { save(plan_key(plan.puzzle), json.encode(Sketch.of(plan))) }
+// `before` is this tab's plan as it was before the player acted.
+pub fn keep(plan: Plan, before: Sketch) {
+  // Another tab may have kept a plan since, and only a real change may replace that.
+  claim (Storage.set called) == (Sketch.of(plan) != before)
+
+  after = Sketch.of(plan)
+  if after == before { return }
+
+  // Other tabs can tell that there's a newer plan only if the text differs. JSON ignores a space.
+  (key, text) = (plan_key(plan.puzzle), json.encode(after))
+  save(key, if Storage.get(:local, key) == text { "{text} " } else { text })
+}
 
 fn hook_in(text: Text?, puzzle: Puzzle) -> Hook {
   found = json.try_decode<Hook>(text else return :empty) else return :empty

@@ -5,6 +5,7 @@ import ../rules/forecast { finish_ms }
 import ../rules/plan { Change, Plan }
 import ../rules/puzzle { Puzzle }
 import ../rules/run { Run }
+import ../rules/sketch { Sketch }
 import ../session
 import ../sound
 import ./kept
@@ -59,9 +60,10 @@ fn set_out(wanted: Puzzle) {
 // Returns false if the change can't be made.
 pub fn apply(change: Change, drag: Int? = none) -> Bool {
   if session.dialog is not none { return false }
+  before = Sketch.of(@current.plan)
   refusal = @current.apply(change, drag: drag)
   @notice = words.notice_of(change, refusal)
-  if refusal is none { kept.keep(@plan) }
+  kept.keep(@current.plan, before)
   refusal is none
 }
 
@@ -71,9 +73,10 @@ pub fn undo() -> Bool {
   claim never uses Storage.set except [kept.keep]
 
   if session.dialog is not none { return false }
+  before = Sketch.of(@current.plan)
   refusal = @current.undo()
   @notice = words.notice_of_undo(refusal)
-  if refusal is none { kept.keep(@plan) }
+  kept.keep(@current.plan, before)
   refusal is none
 }
 
