@@ -3,7 +3,7 @@ import random
 import test_tabs { BrowserTab, css }
 import ../rules/bay { Lane }
 import ../rules/point { Point }
-import ./playing { choose, drag, lanes_of, open_puzzle, send, trip_times }
+import ./playing { best, choose, drag, lanes_of, open_puzzle, run, send, standing, trip_times }
 
 with test_tabs
 
@@ -108,4 +108,66 @@ test "a plan that the browser refused gives way to any change that another tab k
   send(b, [:silver])
   reopen(a)
   expect lanes_of(a) == [Lane.silver, :gold]
+}
+
+// Runs the plan, closes the result, and returns its verdict and time.
+fn finish_run(tab: BrowserTab) -> List<Text> {
+  said = run(tab)
+  tab.click("Keep planning")
+  said
+}
+
+fn run_with_storage_full(tab: BrowserTab) -> List<Text> {
+  tab.set_storage_full(true)
+  said = finish_run(tab)
+  tab.set_storage_full(false)
+  said
+}
+
+fn shows_par(tab: BrowserTab) -> Bool {
+  standing(tab, 1) == "Puzzle 1, par made" and best(tab) == ["7.86 s"]
+}
+
+fn expect_par_after_reloads(tabs: [BrowserTab]) {
+  for tab in tabs {
+    reload(tab)
+    expect shows_par(tab)
+  }
+}
+
+test "a tab whose mistakes weren't kept shows another tab's par, and its next run spares it" {
+  set_time_limit(120s)
+  (a, b) = (open_puzzle(1), open_puzzle(1))
+  expect run_with_storage_full(a)[0] == "Not solved yet"
+  plan_par(b)
+  _ = finish_run(b)
+  expect shows_par(a)
+  _ = finish_run(a)
+  expect_par_after_reloads([a, b])
+}
+
+test "a slower solution that wasn't kept doesn't replace another tab's par" {
+  set_time_limit(120s)
+  (a, b) = (open_puzzle(1), open_puzzle(1))
+  a.set_storage_full(true)
+  plan_par(a)
+  press_up(a)
+  expect run_with_storage_full(a) == ["Solved, but over par", "9.30 s"]
+  plan_par(b)
+  _ = finish_run(b)
+  _ = finish_run(a)
+  expect_par_after_reloads([a, b])
+}
+
+test "a par that wasn't kept outlasts another tab's mistakes, and is kept by the next run" {
+  set_time_limit(120s)
+  (a, b) = (open_puzzle(1), open_puzzle(1))
+  a.set_storage_full(true)
+  plan_par(a)
+  _ = run_with_storage_full(a)
+  _ = finish_run(b)
+  expect shows_par(a) and standing(b, 1) == "Puzzle 1, 2 mistakes"
+  a.click("Start over")
+  _ = finish_run(a)
+  expect_par_after_reloads([a, b])
 }
