@@ -2,12 +2,14 @@ import icons { Icon }
 import site
 import widgets/toasts { ToastList }
 import widgets/tooltips { Tooltips }
+import ./best
 import ./board/board { Board }
 import ./board/screen
 import ./coach { Coach }
 import ./dialogs { Dialogs }
 import ./hand
 import ./keys
+import ./puzzles/kept
 import ./puzzles/puzzle_page { PuzzlePage }
 import ./puzzles/workshop
 import ./session
@@ -15,6 +17,9 @@ import ./sound
 import ./welcome { Welcome }
 
 const config = site.Config { base: "./" }
+
+// A puzzle is stored only by the two functions whose claims protect other tabs' work.
+claim never uses Storage.set except [kept.keep, kept.record, best.record, sound.toggle]
 
 view Page() {
   <main class="dark" class.tall={screen.is_tall} on.keydown={keys.press(event)}>

@@ -18,7 +18,7 @@ data Unsaved { text: Text, in_place_of: Text? }
 var unsaved = Map<Text, Unsaved>()
 pub live has_failed = not @unsaved.is_empty()
 
-var hooks = Puzzle.all.map(puzzle => hook_in(Storage.get(:local, hook_key(puzzle)), puzzle))
+var hooks = Puzzle.all.map(puzzle => stored_hook(puzzle))
 live other_hooks = storage.watch(hook_prefix, on.outside_change: read_hooks())
 live other_plans = storage.watch(plan_prefix, on.outside_change: forget_older_plans())
 
@@ -73,6 +73,10 @@ fn hook_in(text: Text?, puzzle: Puzzle) -> Hook {
   if found.suits(puzzle) { found } else { :empty }
 }
 
+fn stored_hook(puzzle: Puzzle) -> Hook { hook_in(Storage.get(:local, hook_key(puzzle)), puzzle) }
+
+fn save_hook(puzzle: Puzzle, hook: Hook) { save(hook_key(puzzle), json.encode(hook)) }
+
 fn read_hooks() {
   @hooks = Puzzle.all.map(puzzle => hook_in(load(hook_key(puzzle)), puzzle))
 }
@@ -80,9 +84,18 @@ fn read_hooks() {
 pub fn hook_of(puzzle: Puzzle) -> Hook { @hooks[Int(puzzle)] }
 
 pub fn record(run: Run) {
+  // No run replaces a solved hook that the browser has with an unsolved or a slower one. The mark
+  // goes by the time, so that's safe too.
+  claim before save_hook(saved_puzzle, hook) {
+    last stored_hook(saved_puzzle) returned stored
+      and if stored is :solved(kept_ms) { hook is :solved(ms) and ms <= kept_ms }
+  }
+
+  claim never uses Storage.set except [save_hook]
+
   // Another tab may have done better, even if this one hasn't heard yet.
   puzzle = run.plan.puzzle
   newest = hook_in(load(hook_key(puzzle)), puzzle)
-  save(hook_key(puzzle), json.encode(newest.after(run)))
+  save_hook(puzzle, newest.after(run))
   read_hooks()
 }
