@@ -26,8 +26,6 @@ fn plan_key(puzzle: Puzzle) -> Text { "{plan_prefix}{puzzle.number()}" }
 
 fn hook_key(puzzle: Puzzle) -> Text { "{hook_prefix}{puzzle.number()}" }
 
-fn load(key: Str) -> Text? { @unsaved.get(key)?.text else Storage.get(:local, key) }
-
 fn save(key: Str, text: Str) {
   if Storage.set(:local, key, text) {
     _ = @unsaved.swap_remove(key)
@@ -51,7 +49,8 @@ fn forget_older_plans() {
 pub fn plan_of(puzzle: Puzzle) -> Plan {
   // This tab may not have heard of another's change yet.
   forget_older_plans()
-  text = load(plan_key(puzzle)) else return Plan(puzzle)
+  key = plan_key(puzzle)
+  text = @unsaved.get(key)?.text else Storage.get(:local, key) else return Plan(puzzle)
   json.try_decode<Sketch>(text)?.plan_for(puzzle) else Plan(puzzle)
 }
 
@@ -77,9 +76,19 @@ fn stored_hook(puzzle: Puzzle) -> Hook { hook_in(Storage.get(:local, hook_key(pu
 
 fn save_hook(puzzle: Puzzle, hook: Hook) { save(hook_key(puzzle), json.encode(hook)) }
 
-fn read_hooks() {
-  @hooks = Puzzle.all.map(puzzle => hook_in(load(hook_key(puzzle)), puzzle))
+// The better of what this tab remembers and what the browser has, or the later if neither is.
+fn best_hook(puzzle: Puzzle) -> Hook {
+  key = hook_key(puzzle)
+  (remembered, stored) = (hook_in(@unsaved.get(key)?.text, puzzle), stored_hook(puzzle))
+  if has_newer(key) and not remembered.beats(stored) {
+    _ = @unsaved.swap_remove(key)
+    return stored
+  }
+
+  remembered.or_better(stored)
 }
+
+fn read_hooks() { @hooks = Puzzle.all.map(puzzle => best_hook(puzzle)) }
 
 pub fn hook_of(puzzle: Puzzle) -> Hook { @hooks[Int(puzzle)] }
 
@@ -95,7 +104,6 @@ pub fn record(run: Run) {
 
   // Another tab may have done better, even if this one hasn't heard yet.
   puzzle = run.plan.puzzle
-  newest = hook_in(load(hook_key(puzzle)), puzzle)
-  save_hook(puzzle, newest.after(run))
+  save_hook(puzzle, best_hook(puzzle).after(run))
   read_hooks()
 }

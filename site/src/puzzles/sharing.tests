@@ -3,7 +3,9 @@ import random
 import test_tabs { BrowserTab, css }
 import ../rules/bay { Lane }
 import ../rules/point { Point }
-import ./playing { best, choose, drag, lanes_of, open_puzzle, run, send, standing, trip_times }
+import ./playing {
+  best, choose, drag, hung, lanes_of, notice, open_puzzle, run, send, standing, trip_times,
+}
 
 with test_tabs
 
@@ -170,4 +172,25 @@ test "a par that wasn't kept outlasts another tab's mistakes, and is kept by the
   a.click("Start over")
   _ = finish_run(a)
   expect_par_after_reloads([a, b])
+}
+
+test "a run spares a par that its tab hasn't heard of, even after a refused save" {
+  set_time_limit(120s)
+  tab = open_puzzle(1)
+  _ = run_with_storage_full(tab)
+  tab.store(:local, "puzzle-hook/1", `{"solved":7860}`, is_heard: false)
+  _ = finish_run(tab)
+  expect_par_after_reloads([tab])
+}
+
+test "of two necklaces with mistakes, the later one hangs, whether or not the browser kept it" {
+  set_time_limit(120s)
+  tab = open_puzzle(3)
+  tab.store(:local, "puzzle-hook/3", `{"tried":["star","heart","hexagon"]}`)
+  _ = run_with_storage_full(tab)
+  expect hung(tab, 3) == ["hexagon", "star", "heart"]
+  expect notice(tab) == "This browser won't keep your puzzles after you leave."
+  tab.store(:local, "puzzle-hook/3", `{"tried":["heart","hexagon","star"]}`)
+  expect hung(tab, 3) == ["heart", "hexagon", "star"]
+  expect notice(tab) == "Give each bead a slide, and bend by the handles."
 }

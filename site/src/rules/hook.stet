@@ -18,6 +18,26 @@ pub fn Hook.has_made_par(self, puzzle: Puzzle) -> Bool {
   self is :solved(best_ms) and best_ms <= puzzle.par_ms
 }
 
+// Solved beats unsolved, a quicker time beats a slower one, and any run beats none.
+pub fn Hook.beats(self, other: Hook) -> Bool {
+  match (self, other) {
+    (:solved(ms), :solved(other_ms)) => ms < other_ms
+    (:solved(_), _) | (:tried(_), :empty) => true
+    else => false
+  }
+}
+
+// The better of two hooks, or this one if neither is.
+pub fn Hook.or_better(self, other: Hook) -> Hook {
+  claim result == self or result == other
+  claim every hook in [self, other] {
+    (hook is :empty or result is not :empty)
+      and if hook is :solved(ms) { result is :solved(best) and best <= ms }
+  }
+
+  if other.beats(self) { other } else { self }
+}
+
 pub fn Hook.after(self, run: Run) -> Hook {
   spec puzzle = run.plan.puzzle
   spec finish = finish_ms(run.plan)

@@ -34,6 +34,16 @@ test "case 6: a run that hasn't finished earns nothing" {
   expect Hook.empty.after(run) == Hook.empty and Hook.empty.necklace(:five) is none
 }
 
+test Hook.or_better {
+  :empty, :tried([:star, :heart])                   => :tried([:star, :heart])
+  :tried([:star, :heart]), :empty                   => :tried([:star, :heart])
+  :tried([:star, :heart]), :tried([:heart, :heart]) => :tried([:star, :heart])
+  :tried([:star, :heart]), :solved(9300)            => :solved(9300)
+  :solved(9300), :tried([:star, :heart])            => :solved(9300)
+  :solved(9300), :solved(7860)                      => :solved(7860)
+  :solved(7860), :solved(9300)                      => :solved(7860)
+}
+
 test Hook.suits {
   :tried([:star, :heart]), :one         => true
   :tried([:heart, :star]), :one         => false
