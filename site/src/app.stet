@@ -7,6 +7,7 @@ import ./board/board { Board }
 import ./board/screen
 import ./coach { Coach }
 import ./dialogs { Dialogs }
+import ./double_press { DoublePressGuard }
 import ./hand
 import ./keys
 import ./puzzles/kept
@@ -53,6 +54,7 @@ view Page() {
       </div>
     }
     <Dialogs/>
+    <DoublePressGuard/>
     <ToastList/>
     <Tooltips/>
   </main>

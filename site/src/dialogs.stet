@@ -9,6 +9,8 @@ import ./rules/hopper { tray_size }
 import ./rules/necklace { flawless_bonus, points_per_bead, points_per_overtake }
 import ./session
 
+pub live is_open = session.dialog is not none or workshop.result is not none
+
 pub view Dialogs() {
   match session.dialog {
     some(:pause) => <Pause/>
