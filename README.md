@@ -6,7 +6,7 @@ necklaces need. There are nine untimed puzzles too. It's written in Stet, whose 
 experimental, and has been tried only in Chromium.
 
     stet run --watch    # serves the page, and prints its address
-    stet test           # needs Node 22.15 or later, and Chromium
+    stet test --scripts # needs Node 22.15 or later, and Chromium
     stet prove
     stet release        # writes the site to site/dist
 
@@ -25,11 +25,23 @@ experimental, and has been tried only in Chromium.
   than nine can hang in the end.
 
 Nothing moves until the first flick. P pauses, and so does leaving the window while the hopper is
-open. The browser keeps your best score at each of the three paces, but not a game in progress.
+open. The browser keeps your best score at each of the three paces, with one exception under "Known
+limits". It doesn't keep a game in progress.
 
 The hopper deals only for the three necklaces on show, so it may run out, and miss a beat or more
 while their last beads slide. A new game resets the slides that you bent. A score counts once the
 last bead lands, so it isn't kept if you leave before that.
+
+## Small screens, fingers and double clicks
+
+- Before the first flick, the beads in the tray and the tube are in full view, and so are the paces,
+  the best score and "Puzzles". That goes for any window from 320 × 520 upright or 667 × 320 sideways.
+- A touch takes hold of the handle or the front bead that a mouse would at its center, however wide
+  the finger. A press on a handle never flicks a bead.
+- A touch that's centered on a slide's button flicks as it comes down, even from a second finger. So
+  does one that the browser gives to a button nearby, unless it's on a handle or the front bead.
+- Once a click or tap has closed a dialog, a press within half a second and 20 px of it does nothing,
+  however long it's held. Any other press, and any key, acts at once.
 
 ## What the preview promises
 
@@ -88,10 +100,18 @@ can be solved without bending. The hopper game has its own slides, rail and best
   solved necklace, with a mark once par is made.
 
 The browser keeps each puzzle's plan, hook and best solving time. A kept plan that's damaged or
-breaks a rule gives way to the first plan, and a damaged hook to an empty one. Neither affects the
-other, or another puzzle. Tabs share their hooks and best times, and a puzzle opens with the plan
-that any of them changed last. A reload opens the hopper game. If the browser refuses to keep
-something, the page says so, and remembers it until the next reload.
+breaks a rule gives way to the first plan, and a hook that's plainly damaged to an empty one. Neither
+affects the other, or another puzzle. A reload opens the hopper game.
+
+- **A puzzle opens with the plan that any tab changed last,** if the browser could keep it. An action
+  that leaves a tab's plan as it was leaves the kept plan alone. A drag that goes out and back counts
+  as a change.
+- **Tabs share their hooks and best times.** No run loses a kept solved necklace or mark, or worsens
+  a kept best time.
+- **If the browser refuses a plan or a hook,** the page says so in place of its usual line of help,
+  and that tab remembers it until the next reload. It forgets the plan once another tab keeps a later
+  one. It shows the better of its own hook and the browser's, and keeps that at its next finished run
+  of that puzzle. Solved beats unsolved, and a quicker time beats a slower one.
 
 ## Undo
 
@@ -124,14 +144,30 @@ there, and never takes back a flick, a landing, a score, a hook or a best time.
 - A ride of over 15 seconds counts as stranding. A handle that's pulled too far stops at the last
   shape that works.
 
+## Known limits
+
+REVIEWS.md has the steps for each.
+
+- A hint that the browser refuses to keep gets no warning at the time.
+- After a refused best score, and then a save in another tab, a tab may show later bests that it
+  doesn't keep, with no new warning.
+- If a bead spills during a click on a slide's button, the next bead goes down that slide.
+- On a sideways phone a handle answers only within about 6 px, and a drag that misses it may flick.
+- On a small phone, a puzzle's Undo, Hint, Start over and Run are below the fold, and a swipe on the
+  bay doesn't scroll to them.
+- A puzzle's "Start over" can't be undone once you've looked at another puzzle.
+- An impossible best time in edited or damaged storage may be believed, and the page can't reset it.
+- Alt+Left, the browser's Back key, bends a slide whose handle has the focus.
+
 ## The rules, and how they're checked
 
-The proofs are about the rules in site/src/rules. They leave three gaps in everything below.
+The proofs are about the rules in site/src/rules, and the two functions that store a puzzle. They
+leave three gaps in everything below.
 
 - **The page is only tested.** That covers its gestures, clock, pausing and dialogs, whether it hands
   the rules the right slide and time, and all that it draws and says.
-- **What the browser keeps is only tested.** No proof says that a plan, a hook or a best time is
-  saved, or that one tab won't overwrite another's. REVIEWS.md has cases where they're lost.
+- **What the browser keeps is mostly only tested.** No proof says that what's stored can be read
+  back. A browser has no lock either, so a tab can miss what another saved a few milliseconds before.
 - **A panic or a hang isn't ruled out.**
 
 ### Slides
@@ -229,8 +265,18 @@ a plain model, and a scripted player makes nine flawless necklaces at every pace
 - Proved, of what one run does to the hook that it's given: an unfinished run changes nothing, and
   one with mistakes hangs unless the puzzle is solved. A solving run leaves the better of its own time
   and the best. Only making par wins the mark, and the run never takes it away.
-- Only tested: that a run is given the newest hook, so a mark or a best time isn't proved to last.
-  That "Stop" or leaving ends a run is only tested too.
+- Only tested: that "Stop" or leaving ends a run.
+
+**One tab doesn't undo another's work.**
+- Proved: a run saves a hook only after reading the browser's, and if that one is solved, what it
+  saves is solved too and no slower. The better of two hooks is one of them, and is solved and no
+  slower if either is solved.
+- Proved: the function that keeps a plan writes exactly when the plan differs from the one that it's
+  told came before.
+- Checked by the compiler: nothing else writes to storage, but for the best scores and muting.
+- Only tested: that it's told the right plan, that a run's hook is saved at all, turning hooks into
+  text and back, and what a tab shows after a refusal. Two tabs that edit at random, as storage fills
+  and empties, are compared with a plain model.
 
 **A kept plan can't break a rule.**
 - Proved: once a kept plan has been read, it's restored with its own slides and shapes if it keeps
@@ -255,18 +301,25 @@ a plain model, and a scripted player makes nine flawless necklaces at every pace
   the function that keeps a plan.
 - Only tested: that keeping a plan leaves the hooks and best times alone.
 
+### Small screens, fingers and double clicks
+
+These are only tested. The opening screen is measured in 120 windows on a touch screen. The scripts
+in test/ touch the built page with fingertips up to 80 px wide, and compare them with a mouse. Each
+button that closes a dialog is pressed twice, and a press is tried on either side of both limits.
+
 ### Not checked
 
 No test listens to the sounds. A test hides the tab to see that the game pauses, but none takes the
-focus from the window.
+focus from the window. Touch is emulated, and hasn't been tried on a real phone.
 
 ## The code
 
 site/src/rules has the rules, with no vars or views. Most of the claims are in its game.stet, and
 ledger.stet defines their terms. Its steps.stet has Undo's steps, which bends.stet keeps for the
 hopper game and bench.stet for a puzzle. site/src/board draws the game. session.stet holds the game
-and its clock, and hand.stet the pointer's gestures. site/src/puzzles is the puzzles' screen, where
-workshop.stet holds the open puzzle and its clock, and kept.stet what the browser keeps.
+and its clock, hand.stet the pointer's gestures, and double_press.stet the guard that follows a
+dialog. site/src/puzzles is the puzzles' screen, where workshop.stet holds the open puzzle and its
+clock, and kept.stet what the browser keeps.
 
 The page uses Stet's look, dialogs, tabs, tooltips, shortcuts and icons. It uses a toast only to
 answer Ctrl+Z over a dialog, because its other messages change with every bead or bend and belong
