@@ -57,6 +57,14 @@ async function a_fingertip_that_only_overlaps_a_button_still_presses_it(tab) {
   assert.equal(await tab.count(".rider"), 1)
 }
 
+async function a_screen_reader_can_click_a_button_after_a_tap(tab) {
+  await tab.open(844, 340)
+  await tab.touch("touchStart", [await tab.middle(button(1))])
+  await tab.touch("touchEnd")
+  await tab.ask(it => document.querySelector(it).dispatchEvent(new MouseEvent("click", { bubbles: true })), button(1))
+  assert.equal(await tab.count(".rider"), 2)
+}
+
 async function the_front_bead_can_be_dragged(tab) {
   for (const best of [0, 1235]) {
     await tab.ask(gentle => localStorage.setItem("best-scores", JSON.stringify({ by_pace: { gentle } })), best)
@@ -73,5 +81,6 @@ await with_phone(process.env.SITE, async tab => {
   await every_handle_bends_its_own_slide(tab)
   await a_button_flicks_as_the_finger_comes_down(tab)
   await a_fingertip_that_only_overlaps_a_button_still_presses_it(tab)
+  await a_screen_reader_can_click_a_button_after_a_tap(tab)
   await the_front_bead_can_be_dragged(tab)
 })
