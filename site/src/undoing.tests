@@ -19,7 +19,7 @@ fn pull_eighth(tab: BrowserTab, y: F64, depths: [F64]) {
   for depth in depths { point_in(tab, :meadow, 110.0, depth) }
 }
 
-test "case 5: Undo goes back through the bends of any bay, and doesn't begin the game" {
+test "Undo goes back through the bends of any bay, and doesn't begin the game" {
   set_time_limit(120s)
   way = each("button", "ctrl+z", "meta+z")
   tab = open_tab("/")
@@ -39,7 +39,7 @@ test "case 5: Undo goes back through the bends of any bay, and doesn't begin the
   expect time_of(tab, 8) == "4.1 s" and tray(tab).size == 2 and tab.is_visible("Puzzles")
 }
 
-test "case 6: Undo doesn't stop the hopper or bring a bead back, and a new game has no steps" {
+test "Undo doesn't stop the hopper or bring a bead back, and a new game has no steps" {
   set_time_limit(120s)
   tab = open_tab("/")
   press_up(tab)

@@ -9,7 +9,7 @@ with test_tabs
 const unbent: List<Text> = ["7.08 s", "4.08 s", "3.29 s"]
 const straight = "M 0 0 C 110 50 220 100 330 150"
 
-test "case 2: the forecast follows a drag, and explains a dead heat" {
+test "the forecast follows a drag, and explains a dead heat" {
   tab = open_puzzle(1)
   send(tab, [:silver, :copper])
   bend(tab, :silver, shape_taking(7785))
@@ -24,7 +24,7 @@ test "case 2: the forecast follows a drag, and explains a dead heat" {
   expect forecast_words(tab)[1] == "Every place is right."
 }
 
-test "case 3: neither dragging nor the arrow keys bend a fixed slide or a closed one" {
+test "neither dragging nor the arrow keys bend a fixed slide or a closed one" {
   (lane, name, reason) = each(
     (Lane.silver, "Silver", "is fixed, so it can't be bent."),
     (Lane.copper, "Copper", "is closed, so it can't be bent or used."),

@@ -2,14 +2,14 @@ import test_tabs { css, wait }
 import ../rules/forecast { presses_for_par }
 import ../rules/plan { shape_taking }
 import ./playing {
-  bend, best, choose, hung, open_puzzle, plan_case_five, queued, result, run, send, standing,
+  bend, best, choose, hung, open_puzzle, plan_par_in_five, queued, result, run, send, standing,
   trip_times,
 }
 import ./words { title_of }
 
 with test_tabs
 
-test "case 1: a run with mistakes hangs on its own hook, and gives no best time" {
+test "a run with mistakes hangs on its own hook, and gives no best time" {
   set_time_limit(120s)
   tab = open_puzzle(1)
   send(tab, [:silver, :copper])
@@ -25,7 +25,7 @@ test "case 1: a run with mistakes hangs on its own hook, and gives no best time"
   expect best(tab) == ["8.21 s"]
 }
 
-test "case 4: a forecast earns nothing, and later runs take nothing away" {
+test "a forecast earns nothing, and later runs take nothing away" {
   set_time_limit(120s)
   tab = open_puzzle(3)
   send(tab, [:silver, :gold, :copper])
@@ -49,10 +49,10 @@ test "case 4: a forecast earns nothing, and later runs take nothing away" {
   expect best(tab) == ["6.80 s"] and standing(tab, 3) == "Puzzle 3, par made"
 }
 
-test "case 6: stopping or leaving just before the end records nothing" {
+test "stopping or leaving just before the end records nothing" {
   set_time_limit(120s)
   tab = open_puzzle(5)
-  plan_case_five(tab)
+  plan_par_in_five(tab)
   tab.click("Run")
   wait(10_500ms)
   match each(0..4) {
@@ -72,7 +72,7 @@ test "case 6: stopping or leaving just before the end records nothing" {
   expect queued(tab).size == 5 and tab.count(css(".hung, .threaded")) == 0
 }
 
-test "case 7: with its hint and the arrow keys, every puzzle makes par" {
+test "with its hint and the arrow keys, every puzzle makes par" {
   set_time_limit(120s)
   puzzle = Puzzle.all[each(0..9)]
   tab = open_puzzle(puzzle.number())

@@ -19,7 +19,7 @@ fn come_back_to(tab: BrowserTab, number: Int) {
   choose(tab, number)
 }
 
-test "case 8: a reload keeps a puzzle's last plan, hook and best, and the hopper game has its own" {
+test "a reload keeps a puzzle's last plan, hook and best, and the hopper game has its own" {
   set_time_limit(120s)
   tab = open_puzzle(3)
   tab.store(:local, "best-scores", `{"by_pace":{"gentle":1200}}`)
@@ -48,7 +48,7 @@ test "case 8: a reload keeps a puzzle's last plan, hook and best, and the hopper
   expect tab.count(css(".hanging")) == 0 and tab.count(css(".rider")) == 1
 }
 
-test "case 8: a bad plan gives way to the first, and spares its hook and the other puzzles" {
+test "a bad plan gives way to the first, and spares its hook and the other puzzles" {
   set_time_limit(120s)
   tab = open_puzzle(3)
   send(tab, [:copper])

@@ -5,7 +5,7 @@ import ./playing {
 
 with test_tabs
 
-test "case 1: the forecast follows a change of slides" {
+test "the forecast follows a change of slides" {
   tab = open_puzzle(1)
   expect lanes_of(tab) == [Lane.gold, :gold]
   expect trip_times(tab) == ["7.08 s", "4.08 s", "3.29 s"]
@@ -18,7 +18,7 @@ test "case 1: the forecast follows a change of slides" {
   ]
 }
 
-test "case 3: neither a click, a tap nor a key gives a bead the closed slide" {
+test "neither a click, a tap nor a key gives a bead the closed slide" {
   tab = open_puzzle(2)
   match each(0..3) {
     0 => tab.click(choice(0, :copper))

@@ -69,7 +69,8 @@ pub fn bend(tab: BrowserTab, lane: Lane, shape: Curve) {
   expect wire(tab, lane) == path_of(shape)
 }
 
-pub fn plan_case_five(tab: BrowserTab) {
+// Makes par in puzzle 5. The first bead to leave lands last, at 10.6 s.
+pub fn plan_par_in_five(tab: BrowserTab) {
   send(tab, [:silver, :gold, :gold, :copper, :gold])
   bend(tab, :silver, shape_taking(10_600))
   bend(tab, :copper, shape_taking(5800))

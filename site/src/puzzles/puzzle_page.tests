@@ -4,7 +4,7 @@ import ./playing { choose, forecast_words, foretold, open_puzzle, queued }
 
 with test_tabs
 
-test "case 1: puzzle 1 opens with its beat, its par and a forecast of two mistakes" {
+test "puzzle 1 opens with its beat, its par and a forecast of two mistakes" {
   tab = open_tab("/")
   tab.click("Puzzles")
   wait(10s)

@@ -2,14 +2,14 @@ import test_tabs { css, wait }
 import ../reading { beads_in, place_of, threaded }
 import ../rules/plan { shape_taking }
 import ./playing {
-  bend, drag, foretold, lanes_of, notice, open_puzzle, plan_case_five, queued, result, run, send,
+  bend, drag, foretold, lanes_of, notice, open_puzzle, plan_par_in_five, queued, result, run, send,
   trip_times,
 }
 import ../rules/point { Point }
 
 with test_tabs
 
-test "case 2: the result says whether the run solved the puzzle and made par" {
+test "the result says whether the run solved the puzzle and made par" {
   set_time_limit(120s)
   (silver_ms, verdict, time) = each(
     (7785, "Not solved yet", "7.79 s"),
@@ -23,7 +23,7 @@ test "case 2: the result says whether the run solved the puzzle and made par" {
   expect run(tab) == [verdict, time]
 }
 
-test "case 3: with gold bent further, puzzle 2 makes par, and the result leads on to puzzle 3" {
+test "with gold bent further, puzzle 2 makes par, and the result leads on to puzzle 3" {
   set_time_limit(120s)
   tab = open_puzzle(2)
   send(tab, [:silver])
@@ -42,10 +42,10 @@ test "the last puzzle's result offers only more planning" {
   expect queued(tab).size == 9 and threaded(tab, :meadow).is_empty()
 }
 
-test "cases 5 and 6: each bead lands when the forecast said, whatever pauses the run" {
+test "each bead lands when the forecast said, whatever pauses the run" {
   set_time_limit(120s)
   tab = open_puzzle(5)
-  plan_case_five(tab)
+  plan_par_in_five(tab)
   (beads, times) = (foretold(tab), tab.texts(css(".foretold")))
   expect beads == ["drop", "pearl", "diamond", "pearl", "drop"]
   expect times == ["5.58", "7.08", "10.08", "10.30", "10.60"]
@@ -83,10 +83,10 @@ test "cases 5 and 6: each bead lands when the forecast said, whatever pauses the
   expect tab.texts(css(".foretold")) == times and threaded(tab, :ocean).is_empty()
 }
 
-test "case 6: nothing changes the plan during a run, and Stop returns to it" {
+test "nothing changes the plan during a run, and Stop returns to it" {
   set_time_limit(120s)
   tab = open_puzzle(5)
-  plan_case_five(tab)
+  plan_par_in_five(tab)
   (lanes, times) = (lanes_of(tab), trip_times(tab))
   tab.click("Run")
   wait(1s)

@@ -20,7 +20,7 @@ fn expect_no_step(tab: BrowserTab) {
   expect notice(tab) == nothing_to_undo and lanes_of(tab) == lanes and trip_times(tab) == times
 }
 
-test "case 1: Undo goes back through each arrow press that bent the slide, and then the hint" {
+test "Undo goes back through each arrow press that bent the slide, and then the hint" {
   set_time_limit(120s)
   way = each("button", "ctrl+z", "meta+z")
   tab = open_puzzle(1)
@@ -42,7 +42,7 @@ test "case 1: Undo goes back through each arrow press that bent the slide, and t
   expect_no_step(tab)
 }
 
-test "case 2: Undo brings back a plan after Start over, and spares what its run earned" {
+test "Undo brings back a plan after Start over, and spares what its run earned" {
   set_time_limit(120s)
   tab = open_puzzle(1)
   tab.click("Hint")
@@ -66,7 +66,7 @@ test "case 2: Undo brings back a plan after Start over, and spares what its run 
   expect hung(tab, 1) == ["heart", "star"] and best(tab) == ["7.86 s"]
 }
 
-test "case 3: a whole drag is one step, and neither a refused choice nor a mere press is any" {
+test "a whole drag is one step, and neither a refused choice nor a mere press is any" {
   set_time_limit(120s)
   tab = open_puzzle(2)
   send(tab, [:silver])
@@ -89,7 +89,7 @@ test "case 3: a whole drag is one step, and neither a refused choice nor a mere 
   expect_no_step(tab)
 }
 
-test "case 4: a puzzle that's just been opened has no steps, and Undo leaves the last one alone" {
+test "a puzzle that's just been opened has no steps, and Undo leaves the last one alone" {
   set_time_limit(120s)
   tab = open_puzzle(3)
   tab.click("Hint")

@@ -2,11 +2,11 @@ import ./bay { Lane }
 import ./curve { Curve }
 import ./plan { slide_taking }
 import ./puzzle { Puzzle }
-import ./run { case_five }
+import ./run { par_in_five }
 import ./slide { Slide }
 
-test "case 6: nothing changes the plan during a run, and stopping returns to it" {
-  var bench = Bench(case_five())
+test "nothing changes the plan during a run, and stopping returns to it" {
+  var bench = Bench(par_in_five())
   bench.start()
   _ = bench.advance(1000)
   for change in [Change.bend(:copper, slide_taking(3400)), :send(4, :copper), :hint, :start_over] {
@@ -16,18 +16,18 @@ test "case 6: nothing changes the plan during a run, and stopping returns to it"
   _ = bench.advance(9500)
   expect bench.necklace().threaded.size == 4
   bench.stop()
-  expect bench.necklace().threaded.is_empty() and bench.plan == case_five()
+  expect bench.necklace().threaded.is_empty() and bench.plan == par_in_five()
   expect bench.apply(:hint) is none
   expect bench.apply(:bend(:gold, slide_taking(3400))) == Refusal.limited(:fixed)
 }
 
 test "nothing moves during planning" {
-  var bench = Bench(case_five())
+  var bench = Bench(par_in_five())
   expect bench.advance(60_000).is_empty() and bench.run is none
 }
 
 test "a run holds Undo off, and the steps outlast it" {
-  var bench = Bench(case_five())
+  var bench = Bench(par_in_five())
   expect bench.undo() == UndoRefusal.no_step
   expect bench.apply(:start_over) is none
   bench.start()
@@ -37,7 +37,7 @@ test "a run holds Undo off, and the steps outlast it" {
   }
 
   bench.stop()
-  expect bench.undo() is none and bench.plan == case_five()
+  expect bench.undo() is none and bench.plan == par_in_five()
 }
 
 test "Undo goes back through hundreds of steps" {

@@ -1,7 +1,7 @@
 import ./game { all_slides }
 import ./plan { slide_taking }
 
-test "case 6: Undo straightens one slide, and a bead on another lands when it was to" {
+test "Undo straightens one slide, and a bead on another lands when it was to" {
   var game = Game(:gentle, 1), bends = Bends()
   expect bends.bend(edit game, all_slides[0], slide_taking(7785), none)
   expect game.flick(all_slides[5])

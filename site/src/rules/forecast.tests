@@ -7,7 +7,7 @@ fn arrivals(plan: Plan) -> List<(Bead, Int)> {
   landings(plan).map(trip => (trip.bead, trip.lands_at))
 }
 
-test "case 1: the star lands first, on gold and then on silver too" {
+test "the star lands first, on gold and then on silver too" {
   untouched = Plan(:one)
   expect arrivals(untouched) == [(Bead.star, 4071), (:heart, 8571)]
   expect finish_ms(untouched) == 8571 and first_miss(untouched) == Miss { place: 0, late_ms: 4500 }
@@ -16,20 +16,20 @@ test "case 1: the star lands first, on gold and then on silver too" {
   expect finish_ms(raced) == 7785 and first_miss(raced) == Miss { place: 0, late_ms: 706 }
 }
 
-test "case 2: a dead heat goes to the star, and a millisecond more gives it to the heart" {
+test "a dead heat goes to the star, and a millisecond more gives it to the heart" {
   tied = planned(:one, [:silver, :copper], [(:silver, 7785)])
   expect arrivals(tied) == [(Bead.star, 7785), (:heart, 7785)]
   expect first_miss(tied) == Miss { place: 0, late_ms: 0 }
   expect first_miss(planned(:one, [:silver, :copper], [(:silver, 7786)])) is none
 }
 
-test "case 3: a quicker gold slide gets the heart in ahead of the star" {
+test "a quicker gold slide gets the heart in ahead of the star" {
   expect first_miss(planned(:two, [:silver])) == Miss { place: 0, late_ms: 292 }
   expect arrivals(planned(:two, [:silver], [(:gold, 3700)]))
     == [(Bead.heart, 7000), (:star, 7079), (:hexagon, 10_300)]
 }
 
-test "case 5: the first bead to leave lands last" {
+test "the first bead to leave lands last" {
   plan =
     planned(:five, [:silver, :gold, :gold, :copper, :gold], [(:silver, 10_600), (:copper, 5800)])
   expect arrivals(plan)
@@ -70,7 +70,7 @@ pub table presses_for_par(puzzle: Puzzle) -> List<(Lane, Int, Int)> {
   :nine  => [(:silver, 1, -2), (:gold, 0, -12)]
 }
 
-test "case 7: every hint uses only open slides, and makes par after some bending" {
+test "every hint uses only open slides, and makes par after some bending" {
   puzzle = Puzzle.all[each(0..9)]
   var plan = Plan(puzzle)
   expect plan.apply(:hint) is none and first_miss(plan) is not none

@@ -1,8 +1,8 @@
 import ./plan { Plan, planned }
-import ./run { case_five, finished_run }
+import ./run { par_in_five, finished_run }
 import ./bay { Lane }
 
-test "case 1: a run with mistakes hangs as it is, and the next one takes its place" {
+test "a run with mistakes hangs as it is, and the next one takes its place" {
   hook = Hook.empty.after(finished_run(planned(:one, [:silver, :copper])))
   expect hook == Hook.tried([:star, :heart]) and hook.best_ms() is none
   expect hook.necklace(:one)?.mistakes() == 2
@@ -13,14 +13,14 @@ test "case 1: a run with mistakes hangs as it is, and the next one takes its pla
     == Hook.tried([:star, :heart, :hexagon])
 }
 
-test "case 2: the mark comes with par, to the millisecond" {
+test "the mark comes with par, to the millisecond" {
   slow = Hook.empty.after(finished_run(planned(:one, [:silver, :copper], [(:silver, 8201)])))
   expect slow == Hook.solved(8201) and not slow.has_made_par(:one)
   quick = slow.after(finished_run(planned(:one, [:silver, :copper], [(:silver, 8200)])))
   expect quick == Hook.solved(8200) and quick.has_made_par(:one)
 }
 
-test "case 4: neither mistakes nor a slower solution change a solved hook" {
+test "neither mistakes nor a slower solution change a solved hook" {
   lanes = [Lane.silver, :gold, :copper]
   hook = Hook.empty.after(finished_run(planned(:three, lanes, [(:silver, 6800), (:gold, 5000)])))
   expect hook == Hook.solved(6800) and hook.necklace(:three)?.is_flawless() == true
@@ -28,8 +28,8 @@ test "case 4: neither mistakes nor a slower solution change a solved hook" {
   expect hook.after(finished_run(planned(:three, lanes, [(:gold, 5000)]))) == hook
 }
 
-test "case 6: a run that hasn't finished earns nothing" {
-  var run = Run(case_five())
+test "a run that hasn't finished earns nothing" {
+  var run = Run(par_in_five())
   _ = run.advance(10_500)
   expect Hook.empty.after(run) == Hook.empty and Hook.empty.necklace(:five) is none
 }

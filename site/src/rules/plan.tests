@@ -1,6 +1,6 @@
 import ./curve { Curve }
 
-// Shapes that take the times in the ticket's cases, hop included.
+// A shape that takes just this long, hop included.
 pub table shape_taking(trip_ms: Int) -> Curve {
   3400   => Curve(3, 77, 220, 100)
   3700   => Curve(52, 50, 220, 94)

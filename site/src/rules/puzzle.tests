@@ -1,4 +1,4 @@
-test "the puzzles are the ticket's" {
+test "each of the nine puzzles has its own bay, necklace, order, beat, par and limits" {
   expect Puzzle.all.map(row_of) == [
     "1 Ember AB BA 4500 8200",
     "2 Ember ABC BAC 3300 10100 silver fixed copper closed",

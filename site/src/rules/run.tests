@@ -12,7 +12,8 @@ pub fn finished_run(plan: Plan) -> Run {
   run
 }
 
-pub fn case_five() -> Plan {
+// A plan that makes par in puzzle 5. The first bead to leave lands last, at 10.6 s.
+pub fn par_in_five() -> Plan {
   planned(:five, [:silver, :gold, :gold, :copper, :gold], [(:silver, 10_600), (:copper, 5800)])
 }
 
@@ -20,20 +21,20 @@ fn arrivals(threaded: [Threaded]) -> List<(Bead, Int)> {
   threaded.map(strung => (strung.bead, strung.landed_at))
 }
 
-test "case 2: a millisecond decides whether a run solves the puzzle, and whether it makes par" {
+test "a millisecond decides whether a run solves the puzzle, and whether it makes par" {
   (silver_ms, verdict) =
     each((7785, Verdict.unsolved), (7786, :made_par), (8200, :made_par), (8201, :solved))
   run = finished_run(planned(:one, [:silver, :copper], [(:silver, silver_ms)]))
   expect run.verdict() == verdict
 }
 
-test "case 3: it's the last landing that's held against par" {
+test "it's the last landing that's held against par" {
   expect finished_run(planned(:two, [:silver], [(:gold, 3700)])).verdict() == Verdict.solved
   expect finished_run(planned(:two, [:silver], [(:gold, 3400)])).verdict() == Verdict.made_par
 }
 
-test "case 5: there's no verdict until the last bead's very millisecond" {
-  var run = Run(case_five())
+test "there's no verdict until the last bead's very millisecond" {
+  var run = Run(par_in_five())
   expect run.advance(10_599).map(stage => stage.threaded.size) == [1, 2, 3, 4]
   expect run.verdict() is none and run.riders().map(trip => trip.lane) == [Lane.silver]
   _ = run.advance(1)

@@ -1,12 +1,12 @@
 import ./plan { planned, shape_taking }
-import ./run { case_five }
+import ./run { par_in_five }
 
 test "a plan comes back from its text with the same slides and times" {
-  text = json.encode(Sketch.of(case_five()))
-  expect json.decode<Sketch>(text).plan_for(:five) == case_five()
+  text = json.encode(Sketch.of(par_in_five()))
+  expect json.decode<Sketch>(text).plan_for(:five) == par_in_five()
 }
 
-test "case 8: a sketch that breaks any rule gives no plan" {
+test "a sketch that breaks any rule gives no plan" {
   good = Sketch.of(planned(:two, [:silver], [(:gold, 3700)]))
   expect good.plan_for(:two) is not none
   for bad in [
