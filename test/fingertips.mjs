@@ -3,11 +3,9 @@
 // hands such a touch to any button that the fingertip overlaps, wherever it's centered.
 import assert from "node:assert/strict"
 import { with_phone } from "./support/chromium.mjs"
+import { button, handle } from "./support/selectors.mjs"
 
 const sideways = [[667, 320], [844, 340], [844, 390]]
-
-const handle = (slide, name) => `[aria-label="Slide ${slide}'s ${name} handle"]`
-const button = slide => `[aria-label="Flick onto slide ${slide}"] rect`
 
 const wires = tab => tab.ask(() => [...document.querySelectorAll(".wire")].map(it => it.getAttribute("d")))
 

@@ -2,9 +2,7 @@
 // A touch acts on whatever is at its center, however wide the finger and whatever else it overlaps.
 import assert from "node:assert/strict"
 import { with_phone } from "./support/chromium.mjs"
-
-const handle = (slide, name) => `[aria-label="Slide ${slide}'s ${name} handle"]`
-const button = slide => `[aria-label="Flick onto slide ${slide}"] rect`
+import { button, handle } from "./support/selectors.mjs"
 
 // The center, and two rings around it.
 function around({ x, y }, radius) {

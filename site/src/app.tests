@@ -1,6 +1,6 @@
 import test_tabs { BrowserTab, becomes_true, css, open_tab, wait }
 import ./reading {
-  beads_in, coaching, flick, flick_onto, lit_bay, pattern, place_of, threaded, tray,
+  beads_in, coaching, flick, flick_onto, lit_bay, pattern, place_of, threaded, tray, tray_place,
 }
 
 with test_tabs
@@ -44,7 +44,7 @@ test "a bead is drawn where gravity puts it" {
 test "a bead hops from the tray to the top of its slide in 0.4 s" {
   tab = open_tab("/")
   flick(tab, 2)
-  tray_x = 640.0 - place_of(tab, ".bay.ember").x
+  tray_x = tray_place.x - place_of(tab, ".bay.ember").x
   expect place_of(tab, ".rider").x == tray_x
   for ms_left in [200.0, 0.0] {
     wait(200ms)

@@ -1,5 +1,5 @@
 import test_tabs { css, open_tab, wait }
-import ./reading { flick, place_of, point_in, tray }
+import ./reading { flick, pick_up_bead, place_of, point_in, press_up, tray }
 
 with test_tabs
 
@@ -39,7 +39,7 @@ test "nothing moves or can be flicked behind a dialog" {
 test "Undo changes nothing behind a dialog, and the page says why" {
   (opener, closer) = each(("Pause", "Carry on"), ("How to play", "Got it"))
   tab = open_tab("/")
-  tab.press_in("Slide 1's upper handle", "up")
+  press_up(tab)
   tab.click(opener)
   tab.press("ctrl+z")
   expect tab.is_visible("Undo can't act while a dialog is open.")
@@ -73,8 +73,7 @@ test "a key carries on from the pause just if it pauses" {
 
 test "pausing drops a bead that's being carried back in the tray" {
   tab = open_tab("/")
-  tab.point_at(css(".board"), 640.0, 262.0)
-  tab.pointer_down()
+  pick_up_bead(tab)
   point_in(tab, :ember, 190.0, 35.0)
   tab.press("p")
   tab.press("p")

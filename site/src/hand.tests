@@ -1,14 +1,9 @@
 import test_tabs { BrowserTab, css, open_tab, wait }
 import ./reading {
-  attribute, coaching, flick, flick_onto, lit_bay, place_of, point_in, threaded, tray,
+  attribute, coaching, flick, flick_onto, lit_bay, pick_up_bead, place_of, point_in, threaded, tray,
 }
 
 with test_tabs
-
-fn pick_up_bead(tab: BrowserTab) {
-  tab.point_at(css(".board"), 640.0, 262.0)
-  tab.pointer_down()
-}
 
 fn bead_over(tab: BrowserTab, place: Int) -> Text {
   attribute(tab, ".arrival[data-place='{place}'] .bead", "data-bead")

@@ -1,8 +1,17 @@
-// Helpers that read the page back, as a player would see it.
+// Helpers that work the page and read it back, as a player would. puzzles/playing.tests has those
+// that only a puzzle needs.
 import test_tabs { BrowserTab, css }
 import ./rules/bay { Lane }
 import ./rules/bead { Family }
 import ./rules/point { Point }
+
+// A gold slide's wire before it's bent.
+pub const straight = "M 0 0 C 110 50 220 100 330 150"
+
+// Where the tray's front bead is on a wide board.
+pub const tray_place: Point = Point(640.0, 262.0)
+
+pub const nothing_to_undo = "There's nothing to undo."
 
 pub fn attribute(tab: BrowserTab, selector: Str, name: Str) -> Text {
   tab.attribute(css(selector), name) else panic("{selector} has no {name}")
@@ -58,5 +67,14 @@ pub fn point_in(tab: BrowserTab, family: Family, x: F64, y: F64) {
   origin = place_of(tab, ".bay.{family.name}")
   tab.point_at(css(".board"), origin.x + x, origin.y + y)
 }
+
+// Presses on the tray's front bead, and keeps hold of it.
+pub fn pick_up_bead(tab: BrowserTab) {
+  tab.point_at(css(".board"), tray_place.x, tray_place.y)
+  tab.pointer_down()
+}
+
+// Presses the up arrow on the upper handle of Ember's silver slide, in either game.
+pub fn press_up(tab: BrowserTab) { tab.press_in(css(".ember .handle.silver.upper"), "up") }
 
 pub fn coaching(tab: BrowserTab) -> List<Text> { tab.texts(css(".coach > *")) }

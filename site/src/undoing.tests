@@ -1,12 +1,10 @@
 import test_tabs { BrowserTab, css, open_tab, wait }
-import ./reading { attribute, coaching, flick, flick_onto, lit_bay, point_in, threaded, tray }
+import ./reading {
+  attribute, coaching, flick, flick_onto, lit_bay, nothing_to_undo, pick_up_bead, point_in,
+  press_up, straight, threaded, tray,
+}
 
 with test_tabs
-
-const straight = "M 0 0 C 110 50 220 100 330 150"
-const nothing_to_undo = "There's nothing to undo."
-
-fn press_up(tab: BrowserTab) { tab.press_in("Slide 1's upper handle", "up") }
 
 fn time_of(tab: BrowserTab, slide: Int) -> Text { tab.texts(css(".trip"))[slide - 1] }
 
@@ -125,8 +123,7 @@ test "Undo leaves the score, and a bead that's being carried" {
   flick_onto(tab, bay, :gold)
   flick_onto(tab, bay, :copper)
   wait(4500ms)
-  tab.point_at(css(".board"), 640.0, 262.0)
-  tab.pointer_down()
+  pick_up_bead(tab)
   tab.press("ctrl+z")
   expect time_of(tab, 1) == "7.1 s" and tab.count(css(".carried")) == 1
   expect tab.texts(css("#score")) == ["25"] and threaded(tab, bay).size == 2

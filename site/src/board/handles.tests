@@ -1,9 +1,7 @@
 import test_tabs { BrowserTab, css, open_tab, wait }
-import ../reading { attribute, coaching, flick, place_of, point_in, threaded, tray }
+import ../reading { attribute, coaching, flick, place_of, point_in, straight, threaded, tray }
 
 with test_tabs
-
-const straight = "M 0 0 C 110 50 220 100 330 150"
 
 fn gold_wire(tab: BrowserTab) -> Text { attribute(tab, ".ember .gold .wire", "d") }
 

@@ -1,13 +1,12 @@
 import test_tabs { css }
+import ../reading { straight }
 import ../rules/plan { shape_taking }
 import ./playing {
-  bend, choose, drag, forecast_words, foretold, notice, open_puzzle, point, send, trip_times, wire,
+  bend, choose, drag, forecast_words, foretold, notice, open_puzzle, point, send, trip_times,
+  unbent, wire,
 }
 
 with test_tabs
-
-const unbent: List<Text> = ["7.08 s", "4.08 s", "3.29 s"]
-const straight = "M 0 0 C 110 50 220 100 330 150"
 
 test "the forecast follows a drag, and explains a dead heat" {
   tab = open_puzzle(1)

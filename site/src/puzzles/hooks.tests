@@ -3,7 +3,7 @@ import ../rules/forecast { presses_for_par }
 import ../rules/plan { shape_taking }
 import ./playing {
   bend, best, choose, hung, open_puzzle, plan_par_in_five, queued, result, run, send, standing,
-  trip_times,
+  trip_times, unbent,
 }
 import ./words { title_of }
 
@@ -78,7 +78,7 @@ test "with its hint and the arrow keys, every puzzle makes par" {
   tab = open_puzzle(puzzle.number())
   tab.set_frame_rate(4)
   tab.click("Hint")
-  expect trip_times(tab) == ["7.08 s", "4.08 s", "3.29 s"] and tab.count(css(".mistake")) > 0
+  expect trip_times(tab) == unbent and tab.count(css(".mistake")) > 0
   for (lane, right, down) in presses_for_par(puzzle) {
     tab.focus("{title_of(lane)}'s upper handle")
     for _ in 0..right.abs() {

@@ -2,22 +2,15 @@ import test_tabs { BrowserTab, css }
 import ../reading { flick }
 import ../rules/plan { shape_taking }
 import ./playing {
-  bend, best, choose, hung, lanes_of, notice, open_puzzle, result, run, send, standing, trip_times,
+  bend, best, choose, come_back_to, hung, lanes_of, notice, open_puzzle, result, run, send,
+  standing, trip_times, unbent,
 }
 import ../rules/bay { Lane }
 
 with test_tabs
 
-const unbent: List<Text> = ["7.08 s", "4.08 s", "3.29 s"]
-
 // Puzzle 2 with the star on silver, and gold bent to take 3.7 s.
 const second_plan = `{"lanes":["silver","gold","gold"],"silver":{"upper":{"x":140,"y":12},"lower":{"x":250,"y":30}},"gold":{"upper":{"x":52,"y":50},"lower":{"x":220,"y":94}},"copper":{"upper":{"x":5,"y":140},"lower":{"x":170,"y":205}}}`
-
-fn come_back_to(tab: BrowserTab, number: Int) {
-  tab.reload()
-  tab.click("Puzzles")
-  choose(tab, number)
-}
 
 test "a reload keeps a puzzle's last plan, hook and best, and the hopper game has its own" {
   set_time_limit(120s)

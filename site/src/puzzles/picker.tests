@@ -1,6 +1,6 @@
 import test_tabs { css }
 import ./playing {
-  choice, forecast_words, foretold, lanes_of, notice, open_puzzle, send, trip_times,
+  choice, forecast_words, foretold, lanes_of, notice, open_puzzle, send, trip_times, unbent,
 }
 
 with test_tabs
@@ -8,7 +8,7 @@ with test_tabs
 test "the forecast follows a change of slides" {
   tab = open_puzzle(1)
   expect lanes_of(tab) == [Lane.gold, :gold]
-  expect trip_times(tab) == ["7.08 s", "4.08 s", "3.29 s"]
+  expect trip_times(tab) == unbent
   expect tab.texts(css("[data-turn] .leaves")) == ["0.0", "4.5"]
   send(tab, [:silver, :copper])
   expect lanes_of(tab) == [Lane.silver, :copper] and tab.texts(css(".foretold")) == ["7.08", "7.79"]

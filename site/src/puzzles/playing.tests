@@ -7,6 +7,9 @@ import ../rules/curve { Curve, Handle }
 import ../rules/plan { shape_taking }
 import ../rules/point { Point }
 
+// The times of the silver, gold and copper slides before they're bent.
+pub const unbent: List<Text> = ["7.08 s", "4.08 s", "3.29 s"]
+
 pub fn open_puzzle(number: Int) -> BrowserTab {
   tab = open_tab("/")
   tab.set_frame_rate(10)
@@ -16,6 +19,13 @@ pub fn open_puzzle(number: Int) -> BrowserTab {
 }
 
 pub fn choose(tab: BrowserTab, number: Int) { tab.click(css("[data-puzzle='{number}']")) }
+
+// Reloads the page, and opens a puzzle.
+pub fn come_back_to(tab: BrowserTab, number: Int) {
+  tab.reload()
+  tab.click("Puzzles")
+  choose(tab, number)
+}
 
 pub fn forecast_words(tab: BrowserTab) -> List<Text> { tab.texts(css(".forecast > *")) }
 

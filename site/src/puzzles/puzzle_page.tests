@@ -1,5 +1,5 @@
 import test_tabs { css, open_tab, wait }
-import ../reading { attribute, pattern, tray }
+import ../reading { attribute, pattern, press_up, straight, tray }
 import ./playing { choose, forecast_words, foretold, open_puzzle, queued }
 
 with test_tabs
@@ -43,7 +43,7 @@ test "a forecast leads with its mistake, and speaks of par only once every place
     "The heart is 0.71 s too late. The run finishes at 7.79 s.",
   ]
 
-  tab.press_in("Silver's upper handle", "up")
+  press_up(tab)
   expect forecast_words(tab) == ["It finishes at 7.86 s, within par.", "Every place is right."]
 }
 
@@ -60,7 +60,7 @@ test "the hopper game waits as it was, and doesn't hear the number keys meanwhil
   tab.press_in("Slide 2's upper handle", "down")
   (line, times) = (tray(tab), tab.texts(css(".trip")))
   tab.click("Puzzles")
-  expect attribute(tab, ".gold .wire", "d") == "M 0 0 C 110 50 220 100 330 150"
+  expect attribute(tab, ".gold .wire", "d") == straight
   tab.press("1")
   wait(10s)
   tab.click("Hopper game")

@@ -1,24 +1,19 @@
 // Two tabs have puzzle 1 open, and share the browser's storage.
 import random
 import test_tabs { BrowserTab, css }
+import ../reading { press_up }
 import ../rules/bay { Lane }
 import ../rules/point { Point }
 import ./playing {
-  best, choose, drag, hung, lanes_of, notice, open_puzzle, run, send, standing, trip_times,
+  best, choose, come_back_to, drag, hung, lanes_of, notice, open_puzzle, run, send, standing,
+  trip_times, unbent,
 }
 
 with test_tabs
 
-fn press_up(tab: BrowserTab) { tab.press_in("Silver's upper handle", "up") }
-
 fn plan_par(tab: BrowserTab) {
   tab.click("Hint")
   press_up(tab)
-}
-
-fn reload(tab: BrowserTab) {
-  tab.reload()
-  tab.click("Puzzles")
 }
 
 test "clicks that change nothing leave another tab's plan, and a real change replaces it" {
@@ -28,12 +23,12 @@ test "clicks that change nothing leave another tab's plan, and a real change rep
   drag(a, :gold, :lower, Point(0.0, 0.0))
   send(a, [:gold])
   a.click("Start over")
-  reload(b)
+  come_back_to(b, 1)
   expect lanes_of(b) == [Lane.silver, :copper] and trip_times(b)[0] == "7.86 s"
 
   send(a, [:copper])
-  reload(b)
-  expect lanes_of(b) == [Lane.copper, :gold] and trip_times(b) == ["7.08 s", "4.08 s", "3.29 s"]
+  come_back_to(b, 1)
+  expect lanes_of(b) == [Lane.copper, :gold] and trip_times(b) == unbent
 }
 
 fn set_storage_full(tabs: [BrowserTab], is_full: Bool) {
@@ -132,7 +127,7 @@ fn shows_par(tab: BrowserTab) -> Bool {
 
 fn expect_par_after_reloads(tabs: [BrowserTab]) {
   for tab in tabs {
-    reload(tab)
+    come_back_to(tab, 1)
     expect shows_par(tab)
   }
 }

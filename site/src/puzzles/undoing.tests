@@ -1,18 +1,13 @@
 import test_tabs { BrowserTab, css, wait }
+import ../reading { nothing_to_undo, press_up, straight }
 import ../rules/bay { Lane }
 import ./playing {
-  best, choice, choose, drag, forecast_words, hung, lanes_of, notice, open_puzzle, run, send,
-  standing, trip_times, wire,
+  best, choice, choose, come_back_to, drag, forecast_words, hung, lanes_of, notice, open_puzzle,
+  run, send, standing, trip_times, unbent, wire,
 }
 import ../rules/point { Point }
 
 with test_tabs
-
-const unbent: List<Text> = ["7.08 s", "4.08 s", "3.29 s"]
-const straight = "M 0 0 C 110 50 220 100 330 150"
-const nothing_to_undo = "There's nothing to undo."
-
-fn press_up(tab: BrowserTab) { tab.press_in("Silver's upper handle", "up") }
 
 fn expect_no_step(tab: BrowserTab) {
   (lanes, times) = (lanes_of(tab), trip_times(tab))
@@ -59,8 +54,7 @@ test "Undo brings back a plan after Start over, and spares what its run earned" 
   expect trip_times(tab) == unbent
   expect standing(tab, 1) == "Puzzle 1, par made" and best(tab) == ["7.86 s"]
 
-  tab.reload()
-  tab.click("Puzzles")
+  come_back_to(tab, 1)
   expect lanes_of(tab) == [Lane.silver, :copper] and trip_times(tab) == unbent
   expect_no_step(tab)
   expect hung(tab, 1) == ["heart", "star"] and best(tab) == ["7.86 s"]
@@ -96,9 +90,7 @@ test "a puzzle that's just been opened has no steps, and Undo leaves the last on
   choose(tab, 1)
   expect_no_step(tab)
   expect lanes_of(tab) == [Lane.gold, :gold]
-  tab.reload()
-  tab.click("Puzzles")
-  choose(tab, 3)
+  come_back_to(tab, 3)
   expect lanes_of(tab) == [Lane.silver, :gold, :copper]
 
   send(tab, [:gold])
