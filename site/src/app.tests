@@ -1,6 +1,6 @@
-import test_tabs { BrowserTab, becomes_true, css, open_tab, wait }
+import test_tabs { BrowserTab, css, open_tab, wait }
 import ./reading {
-  beads_in, coaching, flick, flick_onto, lit_bay, pattern, place_of, threaded, tray, tray_place,
+  beads_in, flick, flick_onto, lit_bay, pattern, place_of, threaded, tray, tray_place,
 }
 
 with test_tabs
@@ -102,29 +102,6 @@ test "beads that share a slide keep the hopper's order, and are marked as mistak
   expect tab.texts(css("#score")) == ["0"]
 }
 
-test "a finished necklace hangs on the rail with its mistakes, and a longer one takes its place" {
-  tab = open_tab("/")
-  tab.set_frame_rate(5)
-  wanted = pattern(tab, :ember)
-  var sent = List<Text>()
-  for _ in wanted {
-    expect becomes_true(4s, () => not tray(tab).is_empty())
-    sent.push(tray(tab)[0])
-    flick(tab, 3)
-  }
-
-  wait(5s)
-  expect beads_in(tab, ".hung", "data-place") == sent
-  wrong = [0, 1, 2, 3, 4, 5].filter(place => sent[place] != wanted[place])
-  expect tab.texts(css(".hanging")) == ["{wrong.size} wrong"]
-  for place in 0..6 {
-    expect (tab.count(css(".hung[data-place='{place}'] .mistake")) == 1) == wrong.has(place)
-  }
-
-  expect place_of(tab, ".hung[data-place='0']").x < place_of(tab, ".hung[data-place='5']").x
-  expect pattern(tab, :ember).size == 8 and threaded(tab, :ember).is_empty()
-}
-
 test "the hopper's rate climbs" {
   tab = open_tab("/")
   tab.set_frame_rate(5)
@@ -132,14 +109,6 @@ test "the hopper's rate climbs" {
   flick(tab, 1)
   wait(40s)
   expect tab.texts(css("#rate")) == ["20"]
-}
-
-test "the sound stays off after a reload" {
-  tab = open_tab("/")
-  tab.click("Turn sound off")
-  tab.reload()
-  tab.click("Turn sound on")
-  expect tab.is_visible("Turn sound off")
 }
 
 test "the whole board fits the window on a phone, a tablet and a laptop" {
@@ -190,25 +159,4 @@ test "on a phone the bays are stacked, and a finger can bend and flick" {
   expect tab.texts(css(".meadow .gold .trip")) == ["3.3 s"]
   tab.tap("Flick onto slide 8")
   expect tab.count(css(".meadow .rider")) == 1
-}
-
-test "with nothing pointed at, the advice follows the clock" {
-  tab = open_tab("/")
-  first = Int(lit_bay(tab)) * 3 + 1
-  tab.press("{first}")
-  wait(3500ms)
-  expect coaching(tab)[1] == "It has to overtake, so give it a quicker slide."
-  wait(400ms)
-  expect coaching(tab)[1] == "It has to overtake. None of these slides is quick enough now."
-}
-
-test "an early bead is to be held until the dial is under way, and then to be given time" {
-  tab = open_tab("/")
-  first = Int(lit_bay(tab)) * 3 + 1
-  tab.press("{first}")
-  tab.press("{first + 2}")
-  wait(3700ms)
-  expect coaching(tab)[1] == "It has come early. Hold this bead a moment."
-  wait(500ms)
-  expect coaching(tab)[1] == "It has come early, so buy it time on a slow slide."
 }

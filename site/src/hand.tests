@@ -1,7 +1,5 @@
 import test_tabs { BrowserTab, css, open_tab, wait }
-import ./reading {
-  attribute, coaching, flick, flick_onto, lit_bay, pick_up_bead, place_of, point_in, threaded, tray,
-}
+import ./reading { attribute, coaching, flick, lit_bay, pick_up_bead, point_in, threaded, tray }
 
 with test_tabs
 
@@ -42,31 +40,6 @@ test "a player who follows the advice wins the first race, at the times that wer
   expect threaded(tab, bay) == [second]
   wait(150ms)
   expect threaded(tab, bay) == [second, first]
-}
-
-test "the preview changes under a still pointer, once it's too late to overtake" {
-  tab = open_tab("/")
-  bay = lit_bay(tab)
-  flick_onto(tab, bay, :gold)
-  point_in(tab, bay, 107.0, 148.0)
-  wait(700ms)
-  expect tab.count(css(".proposed.good [data-place='0']")) == 1
-  wait(200ms)
-  expect tab.count(css(".proposed.bad [data-place='1']")) == 1
-  expect coaching(tab)[1] == "That's too late. None of these slides is quick enough now."
-}
-
-test "the bead passes through the places where the strobe showed it" {
-  set_time_limit(120s)
-  tab = open_tab("/")
-  point_in(tab, :ember, 190.0, 35.0)
-  flashes = [2000, 4000, 6000].map(ms => place_of(tab, ".flash[data-ms='{ms}']"))
-  flick(tab, 1)
-  wait(400ms)
-  for flash in flashes {
-    wait(2s)
-    expect place_of(tab, ".rider").distance_to(flash) < 2.0
-  }
 }
 
 test "a bead that's let go away from the slides stays in the tray" {

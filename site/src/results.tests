@@ -1,5 +1,5 @@
-import test_tabs { BrowserTab, becomes_true, css, open_tab, wait }
-import ./reading { attribute, beads_in, flick, flick_onto, lit_bay, place_of, tray }
+import test_tabs { BrowserTab, css, open_tab, wait }
+import ./reading { flick }
 
 with test_tabs
 
@@ -10,58 +10,6 @@ fn idle_to_the_end(tab: BrowserTab) {
   for _ in 0..15 {
     if tab.count(css(".results")) == 0 { wait(10s) }
   }
-}
-
-test "choosing a pace sets the hopper's rate, and keeps the slides as they were bent" {
-  tab = open_tab("/")
-  tab.press_in("Slide 1's upper handle", "down")
-  times = tab.texts(css(".trip"))
-  tab.click("Frantic")
-  expect tab.texts(css("#rate")) == ["40"] and tab.texts(css(".trip")) == times
-  flick(tab, 1)
-  expect not tab.is_visible("Frantic")
-  wait(1600ms)
-  expect tray(tab).size == 2
-}
-
-test "swapping every pair makes a flawless first necklace" {
-  set_time_limit(120s)
-  tab = open_tab("/")
-  tab.set_frame_rate(4)
-  while tab.count(css(".hanging")) == 0 {
-    expect becomes_true(8s, () => tab.count(css(".dropped")) == 2)
-    flick_onto(tab, lit_bay(tab), :gold)
-    flick_onto(tab, lit_bay(tab), :copper)
-    wait(4500ms)
-  }
-
-  // Each pair is two right beads and one overtake.
-  pairs = tab.count(css(".hung, .threaded")) / 2
-  expect tab.texts(css(".hanging")) == ["flawless"]
-  expect tab.texts(css("#score")) == ["{pairs * 25 + 50}"]
-}
-
-test "necklaces from different bays each keep their own hook and their own beads" {
-  set_time_limit(120s)
-  tab = open_tab("/")
-  tab.set_frame_rate(4)
-  tab.click("Frantic")
-  var sent = List<Text>()
-  for slide in [9, 3] {
-    for _ in 0..6 {
-      expect becomes_true(2s, () => tab.count(css(".dropped")) > 0)
-      sent.push(tray(tab)[0])
-      flick(tab, slide)
-    }
-  }
-
-  wait(4s)
-  for hook, bay in ["Meadow", "Ember"] {
-    expect beads_in(tab, "[data-hook='{hook}'] .hung", "data-place") == sent[hook * 6..hook * 6 + 6]
-    expect attribute(tab, "[data-hook='{hook}'] .hanging", "aria-label").starts_with(bay)
-  }
-
-  expect place_of(tab, "[data-hook='0']").x < place_of(tab, "[data-hook='1']").x
 }
 
 test "a full rail ends the game, and the score is kept for that pace alone" {

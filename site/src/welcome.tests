@@ -1,7 +1,19 @@
-import test_tabs { BoundingBox, BrowserTab, css, open_blank_tab }
-import ./reading { place_of, tray }
+import test_tabs { BoundingBox, BrowserTab, css, open_blank_tab, open_tab, wait }
+import ./reading { flick, place_of, tray }
 
 with test_tabs
+
+test "choosing a pace sets the hopper's rate, and keeps the slides as they were bent" {
+  tab = open_tab("/")
+  tab.press_in("Slide 1's upper handle", "down")
+  times = tab.texts(css(".trip"))
+  tab.click("Frantic")
+  expect tab.texts(css("#rate")) == ["40"] and tab.texts(css(".trip")) == times
+  flick(tab, 1)
+  expect not tab.is_visible("Frantic")
+  wait(1600ms)
+  expect tray(tab).size == 2
+}
 
 fn open_phone(best_score: Int) -> BrowserTab {
   tab = open_blank_tab()

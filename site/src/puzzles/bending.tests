@@ -2,8 +2,7 @@ import test_tabs { css }
 import ../reading { straight }
 import ../rules/plan { shape_taking }
 import ./playing {
-  bend, choose, drag, forecast_words, foretold, notice, open_puzzle, point, send, trip_times,
-  unbent, wire,
+  bend, drag, forecast_words, foretold, notice, open_puzzle, point, send, trip_times, unbent, wire,
 }
 
 with test_tabs
@@ -81,13 +80,4 @@ test "a drag ends when the page pauses, or another puzzle is chosen" {
 
   point(tab, Point(70.0, 110.0))
   expect wire(tab, :gold) == straight
-}
-
-test "a hint leaves a bent slide bent, and starting over straightens it" {
-  tab = open_puzzle(3)
-  bend(tab, :gold, shape_taking(5000))
-  tab.click("Hint")
-  expect trip_times(tab) == ["7.08 s", "5.00 s", "3.29 s"]
-  tab.click("Start over")
-  expect trip_times(tab) == unbent
 }

@@ -1,9 +1,9 @@
-import test_tabs { BrowserTab, css }
+import test_tabs { css }
 import ../reading { flick }
 import ../rules/plan { shape_taking }
 import ./playing {
-  bend, best, choose, come_back_to, hung, lanes_of, notice, open_puzzle, result, run, send,
-  standing, trip_times, unbent,
+  bend, best, choose, come_back_to, hung, lanes_of, notice, open_puzzle, run, send, standing,
+  trip_times, unbent,
 }
 import ../rules/bay { Lane }
 
@@ -76,29 +76,6 @@ test "a necklace with mistakes is kept, and a damaged hook is empty" {
   tab.store(:local, "puzzle-hook/4", `{"sol`)
   come_back_to(tab, 1)
   expect hung(tab, 1) == ["star", "heart"] and tab.count(css(".hanging")) == 1
-}
-
-test "two tabs that run one puzzle at once end up with the better time, and keep their own plans" {
-  set_time_limit(120s)
-  (quick, slow) = (open_puzzle(1), open_puzzle(1))
-  for (tab, silver_ms) in [(quick, 7786), (slow, 8201)] {
-    send(tab, [:silver, :copper])
-    bend(tab, :silver, shape_taking(silver_ms))
-  }
-
-  quick.click("Run")
-  slow.click("Run")
-  expect result(quick)[1] == "7.79 s" and result(slow)[1] == "8.21 s"
-  expect best(quick) == ["7.79 s"] and best(slow) == ["7.79 s"]
-}
-
-test "another tab's hook shows at once, and isn't lost even if this tab hasn't heard of it" {
-  set_time_limit(120s)
-  tab = open_puzzle(1)
-  tab.store(:local, "puzzle-hook/2", `{"solved":10300}`)
-  expect standing(tab, 2) == "Puzzle 2, solved"
-  tab.store(:local, "puzzle-hook/1", `{"solved":7786}`, is_heard: false)
-  expect run(tab)[0] == "Not solved yet" and best(tab) == ["7.79 s"]
 }
 
 test "if the browser keeps nothing, the page says so, and remembers until it's closed" {

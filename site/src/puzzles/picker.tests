@@ -1,6 +1,7 @@
 import test_tabs { css }
+import ../rules/plan { shape_taking }
 import ./playing {
-  choice, forecast_words, foretold, lanes_of, notice, open_puzzle, send, trip_times, unbent,
+  bend, choice, forecast_words, foretold, lanes_of, notice, open_puzzle, send, trip_times, unbent,
 }
 
 with test_tabs
@@ -45,4 +46,13 @@ test "a hint sets each bead's slide, and starting over puts them back on gold" {
   expect notice(tab) == "With these slides, some bending makes par."
   tab.click("Start over")
   expect lanes_of(tab) == [Lane.gold, :gold, :gold]
+}
+
+test "a hint leaves a bent slide bent, and starting over straightens it" {
+  tab = open_puzzle(3)
+  bend(tab, :gold, shape_taking(5000))
+  tab.click("Hint")
+  expect trip_times(tab) == ["7.08 s", "5.00 s", "3.29 s"]
+  tab.click("Start over")
+  expect trip_times(tab) == unbent
 }
