@@ -1,4 +1,4 @@
-import test_tabs { BrowserTab, css, open_tab, wait }
+import test_tabs { css, open_tab, wait }
 import ./reading {
   beads_in, flick, flick_onto, lit_bay, pattern, place_of, threaded, tray, tray_place,
 }
@@ -117,35 +117,6 @@ test "the whole board fits the window on a phone, a tablet and a laptop" {
   tab.resize(width, height)
   expect not tab.overflows_horizontally(css("html"))
   for box in tab.bounding_boxes(css(".board, .coach")) { expect box.y + box.height <= F64(height) }
-}
-
-test "on a phone that's held sideways, nothing hides the tray or the opening advice" {
-  tab = open_tab("/")
-  tab.resize(568, 300)
-  expect_nothing_hidden(tab)
-}
-
-test "nothing hides the tray or the opening advice in a window of any shape" {
-  set_time_limit(120s)
-  tab = open_tab("/")
-  tab.store(:local, "best-scores", `{"by_pace":{"gentle":1200}}`)
-  for width in [360, 480, 568, 667, 760, 844, 1024, 1440] {
-    for height in [300, 340, 390, 450, 520, 650, 900] {
-      tab.resize(width, height)
-      expect_nothing_hidden(tab)
-    }
-  }
-}
-
-fn expect_nothing_hidden(tab: BrowserTab) {
-  welcome = tab.bounding_box(css(".welcome"))
-  for box in tab.bounding_boxes(css(".dropped, .coach > *")) {
-    expect box.x >= 0.0 and box.y >= 0.0 and not box.overlaps(welcome)
-  }
-
-  for words in tab.bounding_boxes(css(".coach > *")) {
-    expect not tab.bounding_boxes(css(".cushion")).any(bay => bay.overlaps(words))
-  }
 }
 
 test "on a phone the bays are stacked, and a finger can bend and flick" {

@@ -67,24 +67,32 @@ fn with_fingertip(box: BoundingBox) -> BoundingBox {
   }
 }
 
-test "in every window that's promised, the beads and the choices are in full view and in reach" {
-  set_time_limit(120s)
-  tab = open_phone(each(0, 1235))
-  for height in [320, 340, 390, 450, 490, 520, 553, 640, 664, 800, 1180] {
-    for width in [320, 360, 390, 417, 450, 515, 568, 600, 620, 667, 768, 770, 844, 1024, 1440] {
-      if width < 667 and height < 520 { continue }
-      tab.resize(width, height)
-      expect faults_in(tab, width, height) == []
-    }
-  }
+// What's wrong with the opening screen in a window of this size. More is asked of the touch screens
+// that README.md promises.
+fn faults_at(tab: BrowserTab, width: Int, height: Int, is_promised: Bool = false) -> List<Text> {
+  tab.resize(width, height)
+  var checks = hiding_checks(tab)
+  if is_promised { checks.append(reaching_checks(tab, width, height)) }
+  checks.filter(check => check.1).map(check => "{width} by {height}: {check.0}")
 }
 
-fn faults_in(tab: BrowserTab, width: Int, height: Int) -> List<Text> {
+fn hiding_checks(tab: BrowserTab) -> List<(Text, Bool)> {
+  (panel, bays) = (tab.bounding_box(css(".welcome")), tab.bounding_boxes(css(".cushion")))
+  advice = tab.bounding_boxes(css(".coach > *"))
+  needed = tab.bounding_boxes(css(".dropped")) + advice
+  [
+    ("the tray or the advice is cut off", needed.any(box => box.x < 0.0 or box.y < 0.0)),
+    ("the tray or the advice is covered", needed.any(box => box.overlaps(panel))),
+    ("the advice is on a bay", advice.any(words => bays.any(bay => bay.overlaps(words)))),
+  ]
+}
+
+fn reaching_checks(tab: BrowserTab, width: Int, height: Int) -> List<(Text, Bool)> {
   (beads, others) = (tab.bounding_boxes(css(".waiting")), covers(tab))
   buttons = tab.bounding_boxes(css(".welcome button"))
   choices = tab.bounding_boxes(css(".welcome button, #best"))
   words = tab.bounding_boxes(css("header, .coach > *"))
-  checks = [
+  [
     ("a bead is out of view", beads.any(bead => not is_in_window(bead, width, height))),
     ("a bead is covered", beads.any(bead => others.any(other => other.overlaps(bead)))),
     ("the front bead is crowded", buttons.any(button => button.overlaps(with_fingertip(beads[0])))),
@@ -93,6 +101,28 @@ fn faults_in(tab: BrowserTab, width: Int, height: Int) -> List<Text> {
     ("a button is small", buttons.any(button => button.width < 44.0 or button.height < 36.0)),
     ("the page scrolls sideways", tab.overflows_horizontally(css("html"))),
   ]
+}
 
-  checks.filter(check => check.1).map(check => "{width} by {height}: {check.0}")
+test "in every window that's promised, the beads and the choices are in full view and in reach" {
+  set_time_limit(120s)
+  tab = open_phone(each(0, 1235))
+  for height in [320, 340, 390, 450, 490, 520, 553, 640, 664, 800, 1180] {
+    for width in [320, 360, 390, 417, 450, 515, 568, 600, 620, 667, 768, 770, 844, 1024, 1440] {
+      if width < 667 and height < 520 { continue }
+      expect faults_at(tab, width, height, is_promised: true) == []
+    }
+  }
+}
+
+test "on a phone that's held sideways, nothing hides the tray or the opening advice" {
+  expect faults_at(open_tab("/"), 568, 300) == []
+}
+
+test "nothing hides the tray or the opening advice in a window of any shape" {
+  set_time_limit(120s)
+  tab = open_tab("/")
+  tab.store(:local, "best-scores", `{"by_pace":{"gentle":1200}}`)
+  for width in [360, 480, 568, 667, 760, 844, 1024, 1440] {
+    for height in [300, 340, 390, 450, 520, 650, 900] { expect faults_at(tab, width, height) == [] }
+  }
 }
