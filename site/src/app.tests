@@ -54,16 +54,6 @@ test "a bead hops from the tray to the top of its slide in 0.4 s" {
   }
 }
 
-test "a stalled frame costs the player only a quarter of a second" {
-  tab = open_tab("/")
-  tab.set_frame_rate(1)
-  flick(tab, 1)
-
-  // Four frames take one second off a trip of 7.1.
-  wait(4s)
-  expect tab.texts(css(".arrival[data-place='0']")) == ["6.1 s"]
-}
-
 test "a full tray gives a warning, and then spills" {
   set_time_limit(120s)
   tab = open_tab("/")

@@ -1,5 +1,5 @@
 import test_tabs { css }
-import ../reading { flick }
+import ../reading { flick, press_up }
 import ../rules/plan { shape_taking }
 import ./playing {
   bend, best, choose, come_back_to, hung, lanes_of, notice, open_puzzle, run, send, standing,
@@ -65,6 +65,16 @@ test "a bad plan gives way to the first, and spares its hook and the other puzzl
     choose(tab, 3)
     expect lanes_of(tab) == [Lane.copper, :gold, :gold]
   }
+}
+
+test "a plan that was kept with a space at its end still opens" {
+  tab = open_puzzle(1)
+  tab.click("Hint")
+  press_up(tab)
+  text = tab.stored(:local, "puzzle-plan/1") else panic("no plan was kept")
+  tab.store(:local, "puzzle-plan/1", "{text} ")
+  come_back_to(tab, 1)
+  expect lanes_of(tab) == [Lane.silver, :copper] and trip_times(tab)[0] == "7.86 s"
 }
 
 test "a necklace with mistakes is kept, and a damaged hook is empty" {

@@ -32,6 +32,23 @@ test "clicks that change nothing leave another tab's plan, and a real change rep
   expect lanes_of(b) == [Lane.copper, :gold] and trip_times(b) == unbent
 }
 
+test "a second hint leaves another tab's plan, and a drag that goes out and back replaces it" {
+  set_time_limit(120s)
+  (a, b) = (open_puzzle(1), open_puzzle(1))
+  a.click("Hint")
+  plan_par(b)
+  a.click("Hint")
+  come_back_to(b, 1)
+  expect trip_times(b)[0] == "7.86 s"
+
+  playing.point(a, Point(110.0, 50.0))
+  a.pointer_down()
+  for y in [70.0, 50.0] { playing.point(a, Point(110.0, y)) }
+  a.pointer_up()
+  come_back_to(b, 1)
+  expect lanes_of(b) == [Lane.silver, :copper] and trip_times(b) == unbent
+}
+
 fn set_storage_full(tabs: [BrowserTab], is_full: Bool) {
   for tab in tabs { tab.set_storage_full(is_full) }
 }
