@@ -10,6 +10,7 @@ import ./dialogs { Dialogs }
 import ./double_press { DoublePressGuard }
 import ./hand
 import ./keys
+import ./modal
 import ./puzzles/kept
 import ./puzzles/puzzle_page { PuzzlePage }
 import ./puzzles/workshop
@@ -35,13 +36,13 @@ view Page() {
         <button class="undo" on.click={hand.undo()}><Icon name={icons.undo_2}/>"Undo"</button>
       }
       <div class="tools">
-        <Tool label="Pause" icon={icons.pause} on.press={session.open(:pause)}/>
+        <Tool label="Pause" icon={icons.pause} on.press={modal.open(:pause)}/>
         <Tool
           label={if sound.is_muted { "Turn sound on" } else { "Turn sound off" }}
           icon={if sound.is_muted { icons.volume_x } else { icons.volume_2 }}
           on.press={sound.toggle()}
         />
-        <Tool label="How to play" icon={icons.circle_question_mark} on.press={session.open(:help)}/>
+        <Tool label="How to play" icon={icons.circle_question_mark} on.press={modal.open(:help)}/>
       </div>
     </header>
     if workshop.is_open {

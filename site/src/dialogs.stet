@@ -2,6 +2,7 @@
 import widgets/dialog { Dialog }
 import widgets/shortcuts { KeyCaps }
 import ./keys
+import ./modal
 import ./puzzles/workshop
 import ./results { PuzzleResult, Results }
 import ./rules/game { hooks }
@@ -9,23 +10,22 @@ import ./rules/hopper { tray_size }
 import ./rules/necklace { flawless_bonus, points_per_bead, points_per_overtake }
 import ./session
 
-pub live is_open = session.dialog is not none or workshop.result is not none
-
 pub view Dialogs() {
-  match session.dialog {
+  match modal.dialog {
     some(:pause) => <Pause/>
     some(:help) => <Help/>
     some(:results) => <Results/>
-    none => if workshop.result is some(run) { <PuzzleResult run={run}/> }
+    some(:puzzle_result(run)) => <PuzzleResult run={run}/>
+    none => {}
   }
 }
 
 view Pause() {
   <Dialog
     aria-label="Paused"
-    on.close={session.resume()}
+    on.close={modal.close()}
     on.keydown={
-      if shortcuts.keys_of(event) == "p" and not event.repeat { session.resume() }
+      if shortcuts.keys_of(event) == "p" and not event.repeat { modal.close() }
       keys.press_in_dialog(event)
     }
   >
@@ -35,30 +35,19 @@ view Pause() {
       if not workshop.is_open {
         <button on.click={session.start_over()}>"Start over"</button>
       } else if workshop.is_under_way {
-        <button
-          on.click={
-            workshop.stop()
-            session.resume()
-          }
-        >
-          "Stop the run"
-        </button>
+        <button on.click={workshop.stop()}>"Stop the run"</button>
       }
-      <button class="primary" autofocus on.click={session.resume()}>"Carry on"</button>
+      <button class="primary" autofocus on.click={modal.close()}>"Carry on"</button>
     </footer>
   </Dialog>
 }
 
 view Help() {
-  <Dialog
-    aria-label="The rules"
-    on.close={session.resume()}
-    on.keydown={keys.press_in_dialog(event)}
-  >
+  <Dialog aria-label="The rules" on.close={modal.close()} on.keydown={keys.press_in_dialog(event)}>
     <h2>"How to play"</h2>
     if workshop.is_open { <PuzzleRules/> <HopperRules/> } else { <HopperRules/> <PuzzleRules/> }
     <footer class="pinned">
-      <button class="primary" autofocus on.click={session.resume()}>"Got it"</button>
+      <button class="primary" autofocus on.click={modal.close()}>"Got it"</button>
     </footer>
   </Dialog>
 }

@@ -1,7 +1,7 @@
 // The rest of a double click or tap that has closed a dialog would land on whatever the dialog
 // covered. It's stopped at the window, so that no part of the page hears it.
 import browser
-import ./dialogs
+import ./modal
 import ./rules/point { Point }
 
 const quiet_time = 500ms
@@ -43,7 +43,7 @@ action let_through(control: Element) {
 }
 
 fn lift(event: browser.PointerEvent) {
-  if dialogs.is_open { @last_click = place_of(event) }
+  if modal.is_open { @last_click = place_of(event) }
 }
 
 fn click(event: browser.PointerEvent) {
@@ -68,7 +68,7 @@ pub view DoublePressGuard() {
   }
 
   task notice_closing {
-    run while not dialogs.is_open
+    run while not modal.is_open
 
     if @last_click.take() is some(spot) { keep_quiet(spot) }
   }

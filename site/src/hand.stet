@@ -1,5 +1,6 @@
 // What the player is pointing at or holding. Places are in the board's units.
 import ./board/layout { Grip, Layout }
+import ./modal
 import ./rules/curve { Curve }
 import ./rules/game { SlideId }
 import ./rules/outlook { Outlook, outlook_for }
@@ -137,7 +138,7 @@ fn pull(grip: Grip, to: Point, drag: Int?) {
 
 // A dialog may take the pointer's release, so a gesture ends as soon as one opens.
 task let_go_for_dialog {
-  run while session.dialog is not none
+  run while modal.is_open
 
   let_go()
 }

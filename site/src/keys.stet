@@ -2,12 +2,13 @@
 import widgets/shortcuts { Command }
 import widgets/toasts
 import ./hand
+import ./modal
 import ./puzzles/bending
 import ./puzzles/workshop
 import ./rules/game { SlideId, all_slides }
 import ./session
 
-type Action = flick(SlideId) | open(session.Dialog) | undo
+type Action = flick(SlideId) | open(modal.Dialog) | undo
 
 pub const undo_keys = "mod+z"
 
@@ -32,7 +33,7 @@ pub fn press(key: KeyEvent) {
   if key.repeat { return }
   match @listener.press(key, commands) else return {
     :flick(slide) => if not workshop.is_open { session.flick(slide) }
-    :open(dialog) => session.open(dialog)
+    :open(dialog) => modal.open(dialog)
     :undo => if workshop.is_open { bending.undo() } else { hand.undo() }
   }
 }

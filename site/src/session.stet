@@ -1,5 +1,6 @@
 // The game that's being played, and the clock that drives it.
 import ./best
+import ./modal
 import ./rules/bends { Bends, UndoRefusal }
 import ./rules/game { Game, SlideId }
 import ./rules/hopper { Pace }
@@ -9,18 +10,14 @@ import ./sound
 // If the page stalls, the game loses no more than this to it.
 pub const longest_frame_ms = 250
 
-// The game stands still while any dialog is open.
-pub type Dialog = pause | help | results
-
 pub var current = new_game(:gentle)
-pub var dialog: Dialog? = none
 var history = Bends()
 
 // Why Undo couldn't act. That's said in place of the advice, so it mustn't stay long.
 pub var undo_refusal: UndoRefusal? = none
 
 // Nothing moves until the first flick, which leaves time to look around.
-live is_running = @current.has_begun() and @dialog is none
+live is_running = @current.has_begun() and not modal.is_open
 
 fn new_game(pace: Pace) -> Game { Game(pace, Random.below(1_000_000_000)) }
 
@@ -29,23 +26,19 @@ pub fn choose(pace: Pace) { @current.choose(pace) }
 pub fn start_over() {
   @current = new_game(@current.hopper.pace)
   @history = Bends()
-  @dialog = none
+  modal.close()
   dismiss_refusal()
 }
 
-pub fn open(wanted: Dialog) { @dialog = wanted }
-
-pub fn resume() { @dialog = none }
-
 pub fn flick(onto: SlideId) {
   dismiss_refusal()
-  if @dialog is none and @current.flick(onto) { sound.play_flick() }
+  if not modal.is_open and @current.flick(onto) { sound.play_flick() }
 }
 
 // Returns false if the slide can't be bent just now.
 pub fn bend(id: SlideId, take bent: Slide, drag: Int?) -> Bool {
   dismiss_refusal()
-  @dialog is none and @history.bend(edit @current, id, bent, drag)
+  not modal.is_open and @history.bend(edit @current, id, bent, drag)
 }
 
 // Returns false if no step can be taken back.
@@ -53,7 +46,7 @@ pub fn undo() -> Bool {
   // The best scores are safe from it.
   claim never uses Storage.set
 
-  if @dialog is not none { return false }
+  if modal.is_open { return false }
   @undo_refusal = @history.undo(edit @current)
   dismiss_refusal_soon()
   @undo_refusal is none
@@ -84,7 +77,7 @@ task pause_when_away {
   run while @is_running and not @current.is_shut()
 
   await Window.wait_for(["blur", "visibilitychange"])
-  @dialog = :pause
+  modal.open(:pause)
 }
 
 task show_results {
@@ -94,5 +87,5 @@ task show_results {
 
   // The last necklace needs time to reach its hook.
   await sleep(2s)
-  @dialog = :results
+  modal.open(:results)
 }

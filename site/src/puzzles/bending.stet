@@ -1,11 +1,11 @@
 // The handle that the player is pointing at or holding. Places are measured from the top of the
 // slides.
+import ../modal
 import ../rules/bay { Lane }
 import ../rules/curve { Curve, Handle }
 import ../rules/point { Point }
 import ../rules/puzzle { limit_on }
 import ../rules/slide { Slide }
-import ../session
 import ./workshop
 
 // How near the pointer has to be to a handle, to be on it.
@@ -87,7 +87,7 @@ fn pull(grip: Grip, to: Point, drag: Int?) {
 
 // The pointer's release may be lost when a dialog opens or the bay goes, so the gesture ends then.
 task let_go {
-  restart on session.dialog, workshop.result is none, workshop.puzzle, workshop.is_open
+  restart on modal.is_open, workshop.puzzle, workshop.is_open
 
   @held = none
   look_at(none)

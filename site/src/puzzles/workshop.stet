@@ -1,10 +1,10 @@
 // The puzzle that's being played, and the clock that drives its run.
 import ../hand
+import ../modal
 import ../rules/bench { Bench }
 import ../rules/forecast { finish_ms }
 import ../rules/plan { Change, Plan }
 import ../rules/puzzle { Puzzle }
-import ../rules/run { Run }
 import ../rules/sketch { Sketch }
 import ../session
 import ../sound
@@ -27,14 +27,7 @@ pub live puzzle = @current.plan.puzzle
 pub live has_run = @current.run is not none
 pub live is_under_way = @current.run is some(run) and run.verdict() is none
 
-pub live result: Run? = if @current.run is some(run)
-    and run.now >= finish_ms(run.plan) + settling_ms {
-  run
-} else {
-  none
-}
-
-live is_moving = @has_run and @result is none and session.dialog is none
+live is_moving = @has_run and not modal.is_open
 
 pub fn enter() {
   // The board is about to go, and won't hear a finger that's still on it lift.
@@ -53,13 +46,13 @@ pub fn choose(wanted: Puzzle) {
 }
 
 fn set_out(wanted: Puzzle) {
+  stop()
   @current = Bench(kept.plan_of(wanted))
-  @notice = :usual
 }
 
 // Returns false if the change can't be made.
 pub fn apply(change: Change, drag: Int? = none) -> Bool {
-  if session.dialog is not none { return false }
+  if modal.is_open { return false }
   before = Sketch.of(@current.plan)
   refusal = @current.apply(change, drag: drag)
   @notice = words.notice_of(change, refusal)
@@ -72,7 +65,7 @@ pub fn undo() -> Bool {
   // All that it can store is the plan, so hooks and best times are safe from it.
   claim never uses Storage.set except [kept.keep]
 
-  if session.dialog is not none { return false }
+  if modal.is_open { return false }
   before = Sketch.of(@current.plan)
   refusal = @current.undo()
   @notice = words.notice_of_undo(refusal)
@@ -86,10 +79,11 @@ pub fn start() {
   sound.play_flick()
 }
 
-// Returns to planning.
+// Returns to planning, from a run, its pause or its result.
 pub fn stop() {
   @current.stop()
   @notice = :usual
+  modal.close()
 }
 
 task keep_time {
@@ -111,11 +105,14 @@ fn advance(ms: Int) {
   }
 
   if @current.run?.flicked_count() != flicked { sound.play_flick() }
+  if @current.run is some(run) and run.now >= finish_ms(run.plan) + settling_ms {
+    modal.open(:puzzle_result(run))
+  }
 }
 
 task pause_when_away {
   run while @is_moving and @is_under_way
 
   await Window.wait_for(["blur", "visibilitychange"])
-  session.open(:pause)
+  modal.open(:pause)
 }
