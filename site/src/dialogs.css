@@ -1,3 +1,5 @@
+.results { width: min(48rem, 100vw - 1.5rem); max-width: none; text-align: center }
+
 h3 { color: var(--dim); font: italic 500 1.35rem var(--font-heading) }
 dl { display: grid; grid-template-columns: auto 1fr; gap: 0.7rem 1rem; align-items: baseline }
 dt { color: var(--brass); font: italic 1.15rem var(--font-heading) }

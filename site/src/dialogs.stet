@@ -1,6 +1,7 @@
 // The dialogs that cover the board.
-import widgets/dialog { Dialog }
+import widgets/dialog { AlertDialog, Dialog }
 import widgets/shortcuts { KeyCaps }
+import widgets/toasts
 import ./keys
 import ./modal
 import ./puzzles/workshop
@@ -11,45 +12,76 @@ import ./rules/necklace { flawless_bonus, points_per_bead, points_per_overtake }
 import ./session
 
 pub view Dialogs() {
-  match modal.dialog {
-    some(:pause) => <Pause/>
-    some(:help) => <Help/>
-    some(:results) => <Results/>
-    some(:puzzle_result(run)) => <PuzzleResult run={run}/>
-    none => {}
+  shown = modal.dialog else return
+
+  if shown is :pause | :help {
+    <Dialog aria-label={label_of(shown)} on.close={dismiss(shown)} on.keydown={press(shown, event)}>
+      <Contents shown={shown}/>
+    </Dialog>
+  } else {
+    // A click outside a result does nothing, since the player may still be clicking on slides.
+    <AlertDialog
+      class="results"
+      aria-label={label_of(shown)}
+      on.close={dismiss(shown)}
+      on.keydown={press(shown, event)}
+    >
+      <Contents shown={shown}/>
+    </AlertDialog>
   }
 }
 
+table label_of(shown: modal.Dialog) -> Str {
+  :pause            => "Paused"
+  :help             => "The rules"
+  :results          => "Results"
+  :puzzle_result(_) => "Result"
+}
+
+view Contents(shown: modal.Dialog) {
+  match shown {
+    :pause => <Pause/>
+    :help => <Help/>
+    :results => <Results/>
+    :puzzle_result(run) => <PuzzleResult run={run}/>
+  }
+}
+
+fn dismiss(shown: modal.Dialog) {
+  match shown {
+    :pause | :help => modal.close()
+    :results => session.start_over()
+    :puzzle_result(_) => workshop.stop()
+  }
+}
+
+// A dialog keeps its keys from the page, and may cover the page's words. A toast shows over it.
+fn press(shown: modal.Dialog, key: KeyEvent) {
+  if key.repeat { return }
+  pressed = shortcuts.keys_of(key)
+  if pressed == keys.undo_keys { toasts.show("Undo can't act while a dialog is open.") }
+  if pressed == keys.pause_keys and shown is :pause { modal.close() }
+}
+
 view Pause() {
-  <Dialog
-    aria-label="Paused"
-    on.close={modal.close()}
-    on.keydown={
-      if shortcuts.keys_of(event) == "p" and not event.repeat { modal.close() }
-      keys.press_in_dialog(event)
+  <h2>"Paused"</h2>
+  <p>"The beads will wait where they are."</p>
+  <footer>
+    if not workshop.is_open {
+      <button on.click={session.start_over()}>"Start over"</button>
+    } else if workshop.is_under_way {
+      <button on.click={workshop.stop()}>"Stop the run"</button>
     }
-  >
-    <h2>"Paused"</h2>
-    <p>"The beads will wait where they are."</p>
-    <footer>
-      if not workshop.is_open {
-        <button on.click={session.start_over()}>"Start over"</button>
-      } else if workshop.is_under_way {
-        <button on.click={workshop.stop()}>"Stop the run"</button>
-      }
-      <button class="primary" autofocus on.click={modal.close()}>"Carry on"</button>
-    </footer>
-  </Dialog>
+    <button class="primary" autofocus on.click={modal.close()}>"Carry on"</button>
+  </footer>
 }
 
 view Help() {
-  <Dialog aria-label="The rules" on.close={modal.close()} on.keydown={keys.press_in_dialog(event)}>
-    <h2>"How to play"</h2>
-    if workshop.is_open { <PuzzleRules/> <HopperRules/> } else { <HopperRules/> <PuzzleRules/> }
-    <footer class="pinned">
-      <button class="primary" autofocus on.click={modal.close()}>"Got it"</button>
-    </footer>
-  </Dialog>
+  <h2>"How to play"</h2>
+  if workshop.is_open { <PuzzleRules/> <HopperRules/> } else { <HopperRules/> <PuzzleRules/> }
+  <footer class="pinned">
+    <button class="primary" autofocus on.click={modal.close()}>"Got it"</button>
+  </footer>
 }
 
 view HopperRules() {
@@ -76,7 +108,7 @@ view HopperRules() {
     <dt>"Keep up"</dt>
     <dd>
       "The tray holds {tray_size} beads, and one more spills the front one onto a gold slide. "
-      <KeyCaps keys="p"/>
+      <KeyCaps keys={keys.pause_keys}/>
       " pauses."
     </dd>
     <dt>"Score"</dt>

@@ -1,6 +1,5 @@
 // The keyboard's shortcuts.
 import widgets/shortcuts { Command }
-import widgets/toasts
 import ./hand
 import ./modal
 import ./puzzles/bending
@@ -10,10 +9,11 @@ import ./session
 
 type Action = flick(SlideId) | open(modal.Dialog) | undo
 
+pub const pause_keys = "p"
 pub const undo_keys = "mod+z"
 
 const commands: List<Command<Action>> = all_slides.map(flick_command) + [
-  Command { id: Action.open(:pause), label: "Pause", keys: "p" },
+  Command { id: Action.open(:pause), label: "Pause", keys: pause_keys },
   Command { id: Action.open(:help), label: "How to play", keys: "?" },
   Command { id: Action.undo, label: "Undo", keys: undo_keys },
 ]
@@ -35,12 +35,5 @@ pub fn press(key: KeyEvent) {
     :flick(slide) => if not workshop.is_open { session.flick(slide) }
     :open(dialog) => modal.open(dialog)
     :undo => if workshop.is_open { bending.undo() } else { hand.undo() }
-  }
-}
-
-// A dialog keeps its keys from the page, and may cover the page's words. A toast shows over it.
-pub fn press_in_dialog(key: KeyEvent) {
-  if shortcuts.keys_of(key) == undo_keys and not key.repeat {
-    toasts.show("Undo can't act while a dialog is open.")
   }
 }

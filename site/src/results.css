@@ -1,4 +1,3 @@
-.results { width: min(48rem, 100vw - 1.5rem); max-width: none; text-align: center }
 .gallery { display: flex; flex-wrap: wrap; justify-content: center }
 .gallery svg { width: max(20%, 6rem); height: auto }
 
