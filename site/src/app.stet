@@ -5,6 +5,7 @@ import widgets/tooltips { Tooltips }
 import ./best
 import ./board/board { Board }
 import ./board/screen
+import ./clock { GameClock }
 import ./coach { Coach }
 import ./dialogs { Dialogs }
 import ./double_press { DoublePressGuard }
@@ -47,12 +48,24 @@ view Page() {
     </header>
     if workshop.is_open {
       <PuzzlePage/>
+      <GameClock
+        has_begun={workshop.has_run}
+        pauses_when_away={workshop.is_under_way}
+        on.tick={workshop.advance(value)}
+      />
     } else {
       <div class="stage">
         if not session.current.has_begun() { <Welcome/> }
         <Board/>
         <Coach/>
       </div>
+
+      // Nothing moves until the first flick, which leaves time to look around.
+      <GameClock
+        has_begun={session.current.has_begun()}
+        pauses_when_away={not session.current.is_shut()}
+        on.tick={session.advance(value)}
+      />
     }
     <Dialogs/>
     <DoublePressGuard/>

@@ -1,4 +1,4 @@
-// The game that's being played, and the clock that drives it.
+// The hopper game that's being played.
 import ./best
 import ./modal
 import ./rules/bends { Bends, UndoRefusal }
@@ -7,17 +7,11 @@ import ./rules/hopper { Pace }
 import ./rules/slide { Slide }
 import ./sound
 
-// If the page stalls, the game loses no more than this to it.
-pub const longest_frame_ms = 250
-
 pub var current = new_game(:gentle)
 var history = Bends()
 
 // Why Undo couldn't act. That's said in place of the advice, so it mustn't stay long.
 pub var undo_refusal: UndoRefusal? = none
-
-// Nothing moves until the first flick, which leaves time to look around.
-live is_running = @current.has_begun() and not modal.is_open
 
 fn new_game(pace: Pace) -> Game { Game(pace, Random.below(1_000_000_000)) }
 
@@ -61,27 +55,12 @@ action dismiss_refusal_soon() {
   dismiss_refusal()
 }
 
-task keep_time {
-  run while @is_running
-
-  var last_frame = (await Window.next_frame()).to_int_clamped()
-  loop {
-    frame = (await Window.next_frame()).to_int_clamped()
-    events = @current.advance(min(frame - last_frame, longest_frame_ms))
-    for happened in events { sound.play(happened) }
-    last_frame = frame
-  }
-}
-
-task pause_when_away {
-  run while @is_running and not @current.is_shut()
-
-  await Window.wait_for(["blur", "visibilitychange"])
-  modal.open(:pause)
+pub fn advance(ms: Int) {
+  for happened in @current.advance(ms) { sound.play(happened) }
 }
 
 task show_results {
-  run while @is_running and @current.is_over()
+  run while @current.is_over() and not modal.is_open
 
   best.record(@current.hopper.pace, @current.score())
 

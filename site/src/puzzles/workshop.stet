@@ -1,4 +1,4 @@
-// The puzzle that's being played, and the clock that drives its run.
+// The puzzle that's being played.
 import ../hand
 import ../modal
 import ../rules/bench { Bench }
@@ -6,7 +6,6 @@ import ../rules/forecast { finish_ms }
 import ../rules/plan { Change, Plan }
 import ../rules/puzzle { Puzzle }
 import ../rules/sketch { Sketch }
-import ../session
 import ../sound
 import ./kept
 import ./words { Notice }
@@ -26,8 +25,6 @@ pub live puzzle = @current.plan.puzzle
 
 pub live has_run = @current.run is not none
 pub live is_under_way = @current.run is some(run) and run.verdict() is none
-
-live is_moving = @has_run and not modal.is_open
 
 pub fn enter() {
   // The board is about to go, and won't hear a finger that's still on it lift.
@@ -86,18 +83,7 @@ pub fn stop() {
   modal.close()
 }
 
-task keep_time {
-  run while @is_moving
-
-  var last_frame = (await Window.next_frame()).to_int_clamped()
-  loop {
-    frame = (await Window.next_frame()).to_int_clamped()
-    advance(min(frame - last_frame, session.longest_frame_ms))
-    last_frame = frame
-  }
-}
-
-fn advance(ms: Int) {
+pub fn advance(ms: Int) {
   flicked = @current.run?.flicked_count()
   for strung in @current.advance(ms) {
     sound.play(:landed(strung))
@@ -108,11 +94,4 @@ fn advance(ms: Int) {
   if @current.run is some(run) and run.now >= finish_ms(run.plan) + settling_ms {
     modal.open(:puzzle_result(run))
   }
-}
-
-task pause_when_away {
-  run while @is_moving and @is_under_way
-
-  await Window.wait_for(["blur", "visibilitychange"])
-  modal.open(:pause)
 }
