@@ -88,6 +88,15 @@ test "a tap on a slide's button sends one bead, and not two" {
   expect tab.count(css(".rider")) == 1
 }
 
+test "a click on a slide's button flicks, even if a finger comes down on another meanwhile" {
+  tab = open_tab("/")
+  tab.hover("Flick onto slide 1")
+  tab.pointer_down()
+  tab.finger_down(css(".board"), 660.0, 350.0)
+  tab.pointer_up()
+  expect tab.count(css(".ember .rider")) == 1 and tab.count(css(".ocean .rider")) == 1
+}
+
 test "a press that opens the browser's menu flicks nothing" {
   tab = open_tab("/")
   point_in(tab, :ember, 190.0, 35.0)

@@ -85,15 +85,7 @@ pub fn Layout.slide_at(self, game: Game, place: Point) -> SlideId? {
   if @distance_to_slide(game, nearest, place) < slide_reach { nearest } else { none }
 }
 
-// The button that's pressed by a finger whose center is at `place`. A browser gives a touch to any
-// button that the fingertip overlaps. That's `grazed`, and it counts only if nothing else was
-// meant.
-pub fn Layout.button_touched(self, game: Game, place: Point, grazed: SlideId?) -> SlideId? {
-  if @grip_at(game, place) is not none or @is_on_tray(place) { return none }
-  @button_at(place) else grazed
-}
-
-fn Layout.button_at(self, place: Point) -> SlideId? {
+pub fn Layout.button_at(self, place: Point) -> SlideId? {
   all_slides.first_where(id => @is_on_button(id, place))
 }
 

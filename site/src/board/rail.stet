@@ -16,20 +16,20 @@ const loop_radius = 42.0
 const degrees_per_bead = 28.0
 const loop_path = "M0 8L27.8 32.5A42 42 0 1 1-27.8 32.5Z"
 
-pub view Rail(finished: [Necklace], now: Int, plan: Layout) {
+pub view Rail(finished: [Necklace], now: Int, layout: Layout) {
   // Beads that are still sliding when the hopper shuts may finish an extra necklace.
   live count = max(hooks, finished.size)
 
   <g class="rail" role="group" aria-label="Finished necklaces">
-    <path class="rod" d="M14 {rail_y}H{plan.width - 14.0}"/>
+    <path class="rod" d="M14 {rail_y}H{layout.width - 14.0}"/>
     for index in 0..@count {
-      hook = Point(plan.width * (F64(index) + 0.5) / F64(@count), rail_y)
-      <g data-hook={index} transform="{move_to(hook)} scale({plan.rail_scale})">
+      hook = Point(layout.width * (F64(index) + 0.5) / F64(@count), rail_y)
+      <g data-hook={index} transform="{move_to(hook)} scale({layout.rail_scale})">
         <Ring/>
         if finished.get(index) is some(hung) {
           <Hanging
             hung={hung}
-            bay={plan.bay(hung.family).minus(hook).times(1.0 / plan.rail_scale)}
+            bay={layout.bay(hung.family).minus(hook).times(1.0 / layout.rail_scale)}
             age_ms={age_of(hung, now)}
           />
         } else {

@@ -8,10 +8,8 @@ import ../rules/point { Point }
 import ../rules/slide { Slide }
 import ../session
 import ./beads { GlassBead }
-import ./board
 import ./drawing { move_to, path_of, progress, seconds }
 import ./layout { button_height, button_width }
-import ./screen
 
 const hop_height = 50.0
 
@@ -38,27 +36,8 @@ pub view Wire(lane: Lane, shape: Curve, is_aimed: Bool = false, is_suggested: Bo
 }
 
 pub view SlideButton(id: SlideId) {
-  var awaits_click = false
   live shape = session.current.slide(id).shape
   live trip_ms = session.current.trip_ms(id)
-
-  fn press(event: PointerEvent) {
-    event.stop_propagation()
-    @awaits_click = not event.touch
-    if not event.touch { return }
-
-    // A touch that only grazes the button mustn't give it the focus.
-    if not hand.touch(screen.plan, event.id, board.place_of(event), grazed: id) {
-      event.prevent_default()
-    }
-  }
-
-  // A tap has acted already, and its click may come from a handle nearby. A screen reader's click
-  // has no press before it, and a count of 0.
-  fn click(event: PointerEvent) {
-    if @awaits_click or event.click_count == 0 { session.flick(id) }
-    @awaits_click = false
-  }
 
   <g
     class="slide-button {id.lane.name}"
@@ -69,8 +48,8 @@ pub view SlideButton(id: SlideId) {
     aria-description="{id.family.title}'s {id.lane.name} slide, {seconds(@trip_ms)}"
     on.focus={hand.look_at(:slide(id))}
     on.blur={hand.look_away()}
-    on.pointerdown={press(event)}
-    on.click={click(event)}
+    on.pointerdown={hand.press_button(id, event)}
+    on.click={hand.click_button(id, event)}
     on.keydown.enter={if not event.repeat { session.flick(id) }}
     on.keydown.space.prevent={if not event.repeat { session.flick(id) }}
   >

@@ -1,10 +1,11 @@
 // A puzzle's bay: the beads that wait, the slides, and the necklace with its forecast.
 import ../board/beads { GlassBead, Gloss, MistakeMark }
-import ../board/board { Cushion, RefusedShape, Studs, is_plain_press }
+import ../board/board { Cushion, RefusedShape, Studs }
 import ../board/drawing { hundredths, move_to, pair, path_of }
 import ../board/handles { HandleView }
 import ../board/necklace_view { NecklaceView }
 import ../board/preview { Arrival, Strobe }
+import ../board/screen { is_plain_press }
 import ../board/slides { RidingBead, Wire, place_on }
 import ../board/thread
 import ../rules/bay { Lane }

@@ -1,5 +1,4 @@
 // The puzzle that's being played.
-import ../hand
 import ../modal
 import ../rules/bench { Bench }
 import ../rules/forecast { finish_ms }
@@ -27,8 +26,6 @@ pub live has_run = @current.run is not none
 pub live is_under_way = @current.run is some(run) and run.verdict() is none
 
 pub fn enter() {
-  // The board is about to go, and won't hear a finger that's still on it lift.
-  hand.let_go()
   set_out(@puzzle)
   @is_open = true
 }
