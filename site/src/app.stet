@@ -2,6 +2,7 @@ import icons { Icon }
 import site
 import widgets/toasts { ToastList }
 import widgets/tooltips { Tooltips }
+import ./bending
 import ./best
 import ./board/board { Board }
 import ./board/screen
@@ -9,7 +10,6 @@ import ./clock { GameClock }
 import ./coach { Coach }
 import ./dialogs { Dialogs }
 import ./double_press { DoublePressGuard }
-import ./hand
 import ./keys
 import ./modal
 import ./puzzles/kept
@@ -34,7 +34,7 @@ view Page() {
         </button>
       } else {
         <Figures/>
-        <button class="undo" on.click={hand.undo()}><Icon name={icons.undo_2}/>"Undo"</button>
+        <button class="undo" on.click={bending.undo()}><Icon name={icons.undo_2}/>"Undo"</button>
       }
       <div class="tools">
         <Tool label="Pause" icon={icons.pause} on.press={modal.open(:pause)}/>

@@ -1,4 +1,5 @@
 import ./advice
+import ./bending
 import ./hand
 import ./session
 
@@ -8,8 +9,8 @@ pub view Coach() {
     reason
   } else if hand.preview is some(seen) {
     advice.on_preview(session.current, seen)
-  } else if hand.gripped is some(grip) {
-    advice.on_bending(session.current, grip.slide, hand.refused is not none)
+  } else if bending.gripped is some(grip) {
+    advice.on_bending(session.current, grip.slide, bending.refused is not none)
   } else {
     advice.on_next_bead(session.current)
   }

@@ -1,63 +1,58 @@
 // What the player is pointing at or holding in the hopper game, and whether a press flicks. Places
 // are in the board's units.
-import ./board/layout { Grip }
+import ./bending
+import ./board/grip { Grip }
 import ./board/screen { is_plain_press, place_of }
 import ./modal
 import ./puzzles/workshop
-import ./rules/curve { Curve }
 import ./rules/game { SlideId }
 import ./rules/outlook { Outlook, outlook_for }
 import ./rules/point { Point }
-import ./rules/slide { Slide }
 import ./session
 
 // Aiming is about one bead, which is known by how many were taken from the hopper before it.
-data Aiming { bead_number: Int, is_carrying: Bool }
+data Aiming { pointer_id: Int, bead_number: Int, is_carrying: Bool }
 
-// `offset` leads from the pointer to the handle's place in its bay, so the handle doesn't jump.
-data Bending { grip: Grip, offset: Point }
-
-type Gesture = aiming(Aiming) | bending(Bending)
-data Press { pointer_id: Int, gesture: Gesture }
 pub type Target = nothing | slide(SlideId) | handle(Grip)
 
-var held: Press? = none
+var aiming: Aiming? = none
 var pointer = Point(0.0, 0.0)
-var target = Target.nothing
+var pointed_slide: SlideId? = none
 
 // The buttons that a mouse or a pen has pressed, and hasn't yet clicked.
 var awaiting_click: List<SlideId> = []
 
-// The latest drag's number, by which its bends make one step.
-var drag_number = 0
+// One pointer at a time aims a bead or holds a handle.
+live holder: Int? = @aiming?.pointer_id else bending.holder
 
-// The shape that a handle is being pulled toward, if it would strand a bead.
-pub var refused: Curve? = none
+// An arrow key lights its handle, even while the pointer rests on a slide.
+live target: Target = match (bending.gripped, @pointed_slide) {
+  (some(grip), _) => :handle(grip)
+  (none, some(id)) => :slide(id)
+  (none, none) => :nothing
+}
 
 pub live aim: SlideId? = if @target is :slide(id) { id } else { none }
-pub live gripped: Grip? = if @target is :handle(grip) { grip } else { none }
 pub live preview: Outlook? = if @aim is some(id) { outlook_for(session.current, id) } else { none }
 
 // Where the front bead has been dragged to.
-pub live carried_to: Point? = match @held?.gesture {
-  some(:aiming(aiming)) if aiming.is_carrying and is_still_in_front(aiming) => @pointer
+pub live carried_to: Point? = match @aiming {
+  some(aimed) if aimed.is_carrying and is_still_in_front(aimed) => @pointer
   else => none
 }
 
-fn is_still_in_front(aiming: Aiming) -> Bool { aiming.bead_number == session.current.hopper.taken }
+fn is_still_in_front(aimed: Aiming) -> Bool { aimed.bead_number == session.current.hopper.taken }
 
-fn is_another_pointer(pointer_id: Int) -> Bool {
-  @held is some(first) and first.pointer_id != pointer_id
-}
+fn is_another_pointer(pointer_id: Int) -> Bool { @holder is some(first) and first != pointer_id }
 
 pub fn look_at(next: Target) {
   if next != @target and next != :nothing { session.dismiss_refusal() }
-  @target = next
-  @refused = none
+  @pointed_slide = if next is :slide(id) { id } else { none }
+  bending.look_at(if next is :handle(grip) { grip } else { none })
 }
 
 pub fn look_away() {
-  if @held is none { look_at(:nothing) }
+  if @holder is none { look_at(:nothing) }
 }
 
 // A press anywhere on the board but a slide's button.
@@ -105,19 +100,18 @@ fn button_touched(place: Point, grazed: SlideId? = none) -> SlideId? {
 // Takes the handle that's at `place`, or else aims the front bead until the release flicks it.
 fn take_hold(pointer_id: Int, place: Point) {
   if is_another_pointer(pointer_id) { return }
+  end_gesture()
   @pointer = place
   if grip_at(place) is some(grip) {
-    offset = grip.place(session.current).minus(place)
-    @held = Press { pointer_id, gesture: :bending(Bending { grip, offset }) }
-    @drag_number += 1
+    bending.take_hold(pointer_id, grip, place)
     look_at(:handle(grip))
   } else {
-    aiming = Aiming {
+    @aiming = Aiming {
+      pointer_id,
       bead_number: session.current.hopper.taken,
       is_carrying: screen.layout.is_on_tray(place),
     }
 
-    @held = Press { pointer_id, gesture: :aiming(aiming) }
     look_at(slide_at(place))
   }
 }
@@ -126,11 +120,29 @@ pub fn move(event: PointerEvent) {
   if is_another_pointer(event.id) { return }
   place = place_of(event)
   @pointer = place
-  match @held?.gesture {
-    some(:bending(bending)) => pull(bending.grip, place.plus(bending.offset), @drag_number)
-    some(:aiming(_)) => look_at(slide_at(place))
-    none => look_at(anything_at(place))
+  if bending.holder is not none {
+    bending.drag_to(place)
+  } else {
+    look_at(if @aiming is none { anything_at(place) } else { slide_at(place) })
   }
+}
+
+pub fn release(event: PointerEvent) {
+  if is_another_pointer(event.id) { return }
+
+  // If the bead spilled while it was held, the one behind it mustn't go in its place.
+  if @aiming is some(aimed) and is_still_in_front(aimed) and @aim is some(id) { session.flick(id) }
+  end_gesture()
+}
+
+fn end_gesture() {
+  @aiming = none
+  bending.release()
+}
+
+pub fn let_go() {
+  end_gesture()
+  look_at(:nothing)
 }
 
 fn grip_at(place: Point) -> Grip? { screen.layout.grip_at(session.current, place) }
@@ -141,39 +153,6 @@ fn slide_at(place: Point) -> Target {
 
 fn anything_at(place: Point) -> Target {
   if grip_at(place) is some(grip) { :handle(grip) } else { slide_at(place) }
-}
-
-pub fn release(event: PointerEvent) {
-  if is_another_pointer(event.id) { return }
-
-  // If the bead spilled while it was held, the one behind it mustn't go in its place.
-  if @held?.gesture is some(:aiming(aiming)) and is_still_in_front(aiming) and @aim is some(id) {
-    session.flick(id)
-  }
-
-  @held = none
-  @refused = none
-}
-
-pub fn let_go() {
-  @held = none
-  look_away()
-}
-
-pub fn nudge(grip: Grip, step: Point) { pull(grip, grip.place(session.current).plus(step), none) }
-
-// A handle that's being held is let go, or else it would bend the slide straight back.
-pub fn undo() {
-  if session.undo() and @held?.gesture is some(:bending(_)) { @held = none }
-  @refused = none
-}
-
-fn pull(grip: Grip, to: Point, drag: Int?) {
-  look_at(:handle(grip))
-  before = session.current.slide(grip.slide)
-  wanted = before.shape.pulled(grip.handle, to)
-  was_free = session.bend(grip.slide, before.bent_toward(grip.handle, to), drag)
-  if was_free and Slide.along(wanted) is none { @refused = wanted }
 }
 
 // A dialog may take the pointer's release, so a gesture ends as soon as one opens.

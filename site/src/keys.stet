@@ -1,8 +1,7 @@
 // The keyboard's shortcuts.
 import widgets/shortcuts { Command }
-import ./hand
+import ./bending
 import ./modal
-import ./puzzles/bending
 import ./puzzles/workshop
 import ./rules/game { SlideId, all_slides }
 import ./session
@@ -34,6 +33,6 @@ pub fn press(key: KeyEvent) {
   match @listener.press(key, commands) else return {
     :flick(slide) => if not workshop.is_open { session.flick(slide) }
     :open(dialog) => modal.open(dialog)
-    :undo => if workshop.is_open { bending.undo() } else { hand.undo() }
+    :undo => bending.undo()
   }
 }

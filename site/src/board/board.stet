@@ -1,4 +1,5 @@
 // The whole picture.
+import ../bending
 import ../hand
 import ../rules/bay { Lane }
 import ../rules/bead { Family }
@@ -9,9 +10,9 @@ import ../rules/point { Point }
 import ../session
 import ./beads { GlassBead, Gloss }
 import ./drawing { move_to, pair, path_of }
+import ./grip { Grip }
 import ./handles { GameHandle }
 import ./hopper_view { HopperView }
-import ./layout { Grip }
 import ./necklace_view { NecklaceView }
 import ./preview { Arrivals, Strobe }
 import ./rail { Rail }
@@ -79,9 +80,9 @@ view BayView(family: Family) {
     if @aimed is some(seen) {
       <Strobe ride={session.current.slide(seen.slide)} kind={seen.bead}/>
     }
-    if hand.gripped is some(grip) and grip.slide.family == family {
+    if bending.gripped is some(grip) and grip.slide.family == family {
       <Strobe ride={session.current.slide(grip.slide)} kind={none}/>
-      if hand.refused is some(shape) { <RefusedShape shape={shape}/> }
+      if bending.refused is some(shape) { <RefusedShape shape={shape}/> }
     }
     <Arrivals track={session.current.bay(family)} now={session.current.now} aimed={@aimed}/>
     for lane in Lane.all {

@@ -1,9 +1,9 @@
 // Where things go on the board. A bay is drawn from the top of its slides, and the hopper from its
 // front bead.
 import ../rules/bead { Family }
-import ../rules/curve { Handle }
 import ../rules/game { Game, SlideId, all_slides }
 import ../rules/point { Point }
+import ./grip { Grip, nearest_grip }
 
 pub const button_width = 104.0
 pub const button_height = 36.0
@@ -11,15 +11,6 @@ pub const button_height = 36.0
 // How near the pointer has to be to a thing, to be on it.
 const slide_reach = 40.0
 const tray_reach = 40.0
-
-// One handle of one slide.
-pub data Grip { slide: SlideId, handle: Handle }
-
-const all_grips: List<Grip> =
-  all_slides.flat_map(slide => Handle.all.map(handle => Grip { slide, handle }))
-
-// Where it is in its bay.
-pub fn Grip.place(self, game: Game) -> Point { game.slide(@slide).shape.at(@handle.along) }
 
 pub data Layout {
   width: F64,
@@ -98,13 +89,15 @@ fn Layout.distance_to_slide(self, game: Game, id: SlideId, place: Point) -> F64 
   game.slide(id).shape.distance_to(place.minus(@bay(id.family)))
 }
 
-// The nearest handle within reach. A locked one never hides one that can be moved.
 pub fn Layout.grip_at(self, game: Game, place: Point) -> Grip? {
-  all_grips
-    .filter(grip => @distance_to_grip(game, grip, place) < @handle_reach)
-    .min_by(grip => (game.is_occupied(grip.slide), @distance_to_grip(game, grip, place)))
+  nearest_grip(
+    all_slides,
+    @handle_reach,
+    grip => @distance_to_grip(game, grip, place),
+    id => game.is_occupied(id),
+  )
 }
 
 fn Layout.distance_to_grip(self, game: Game, grip: Grip, place: Point) -> F64 {
-  @bay(grip.slide.family).plus(grip.place(game)).distance_to(place)
+  @bay(grip.slide.family).plus(grip.place_on(game.slide(grip.slide))).distance_to(place)
 }

@@ -1,4 +1,5 @@
 // A bay's slides, the buttons that flick onto them, and the beads that ride them.
+import ../bending
 import ../hand
 import ../rules/bay { Bay, Lane, hop_ms }
 import ../rules/bead { Bead }
@@ -41,7 +42,7 @@ pub view SlideButton(id: SlideId) {
 
   <g
     class="slide-button {id.lane.name}"
-    class.aimed={hand.aim == id or hand.gripped?.slide == id}
+    class.aimed={hand.aim == id or bending.gripped?.slide == id}
     role="button"
     tabindex="0"
     aria-label="Flick onto slide {id.number()}"

@@ -1,7 +1,9 @@
 // A puzzle's bay: the beads that wait, the slides, and the necklace with its forecast.
+import ../bending
 import ../board/beads { GlassBead, Gloss, MistakeMark }
 import ../board/board { Cushion, RefusedShape, Studs }
 import ../board/drawing { hundredths, move_to, pair, path_of }
+import ../board/grip { Grip }
 import ../board/handles { HandleView }
 import ../board/necklace_view { NecklaceView }
 import ../board/preview { Arrival, Strobe }
@@ -15,7 +17,7 @@ import ../rules/necklace { Necklace }
 import ../rules/point { Point }
 import ../rules/puzzle { limit_on }
 import ../rules/run { Run }
-import ./bending { Grip }
+import ./puzzle_hand
 import ./words { title_of }
 import ./workshop
 
@@ -37,11 +39,11 @@ pub view PuzzleBay() {
     viewBox="{pair(corner)} {pair(size)}"
     role="group"
     aria-label={@family.title}
-    on.pointerdown={if is_plain_press(event) { bending.press(event.id, place_of(event)) }}
-    on.pointermove={bending.move(event.id, place_of(event))}
-    on.pointerup={bending.release(event.id)}
-    on.pointercancel={bending.release(event.id)}
-    on.pointerleave={bending.look_at(none)}
+    on.pointerdown={if is_plain_press(event) { puzzle_hand.press(event.id, place_of(event)) }}
+    on.pointermove={puzzle_hand.move(event.id, place_of(event))}
+    on.pointerup={puzzle_hand.release(event.id)}
+    on.pointercancel={puzzle_hand.release(event.id)}
+    on.pointerleave={puzzle_hand.look_at(none)}
   >
     <defs><Gloss/></defs>
     <Cushion corner={corner} size={size}/>
@@ -55,32 +57,27 @@ pub view PuzzleBay() {
     <Studs/>
     <ForecastTags strung={@strung}/>
     <WaitingBeads/>
-    if bending.gripped is some(grip) and not grip.is_locked() {
-      <Strobe ride={workshop.plan.slide(grip.lane)} kind={none}/>
+    if bending.gripped is some(grip) and not bending.is_locked(grip.slide) {
+      <Strobe ride={workshop.plan.slide(grip.slide.lane)} kind={none}/>
     }
     if bending.refused is some(shape) { <RefusedShape shape={shape}/> }
-    for lane in Lane.all {
-      for handle in Handle.all { <PuzzleHandle grip={Grip { lane, handle }}/> }
+    for slide in workshop.slides key slide.lane {
+      for handle in Handle.all { <PuzzleHandle grip={Grip { slide, handle }}/> }
     }
     if workshop.current.run is some(run) { <Riders run={run}/> }
   </svg>
 }
 
 view PuzzleHandle(grip: Grip) {
-  live trip_ms = workshop.plan.trip_ms(grip.lane)
+  live trip_ms = workshop.plan.trip_ms(grip.slide.lane)
 
   <HandleView
-    lane={grip.lane}
-    handle={grip.handle}
-    place={grip.place()}
-    is_locked={grip.is_locked()}
-    is_gripped={bending.gripped == grip}
-    aria-label="{title_of(grip.lane)}'s {grip.handle.name} handle"
+    grip={grip}
+    aria-label="{title_of(grip.slide.lane)}'s {grip.handle.name} handle"
     aria-valuenow={F64(@trip_ms) / 1000.0}
     aria-valuetext="{hundredths(@trip_ms)} s"
-    on.focus={bending.look_at(grip)}
-    on.blur={bending.look_at(none)}
-    on.nudge={bending.nudge(grip, value)}
+    on.focus={puzzle_hand.look_at(grip)}
+    on.blur={puzzle_hand.look_at(none)}
   />
 }
 

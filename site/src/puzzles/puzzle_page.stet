@@ -1,8 +1,8 @@
 // The screen for puzzles: the rail that chooses one, its bay, and the controls for its plan.
 import widgets/tabs
+import ../bending
 import ../board/drawing { hundredths, seconds }
 import ../rules/puzzle { Puzzle }
-import ./bending
 import ./hooks { HookView }
 import ./kept
 import ./picker { Picker }

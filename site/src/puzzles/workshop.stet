@@ -2,6 +2,7 @@
 import ../modal
 import ../rules/bench { Bench }
 import ../rules/forecast { finish_ms }
+import ../rules/game { all_slides }
 import ../rules/plan { Change, Plan }
 import ../rules/puzzle { Puzzle }
 import ../rules/sketch { Sketch }
@@ -21,6 +22,7 @@ pub var notice = Notice.usual
 
 pub live plan = @current.plan
 pub live puzzle = @current.plan.puzzle
+pub live slides = all_slides.filter(id => id.family == @puzzle.family)
 
 pub live has_run = @current.run is not none
 pub live is_under_way = @current.run is some(run) and run.verdict() is none

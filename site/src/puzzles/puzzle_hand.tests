@@ -1,5 +1,6 @@
 import test_tabs { css }
 import ../reading { straight }
+import ../rules/bay { Lane }
 import ../rules/plan { shape_taking }
 import ./playing {
   bend, drag, forecast_words, foretold, notice, open_puzzle, point, send, trip_times, unbent, wire,
