@@ -12,7 +12,8 @@ import ./dialogs { Dialogs }
 import ./double_press { DoublePressGuard }
 import ./keys
 import ./modal
-import ./puzzles/kept
+import ./puzzles/kept_hooks
+import ./puzzles/kept_plans
 import ./puzzles/puzzle_page { PuzzlePage }
 import ./puzzles/workshop
 import ./session
@@ -22,7 +23,7 @@ import ./welcome { Welcome }
 const config = site.Config { base: "./" }
 
 // A puzzle is stored only by the two functions whose claims protect other tabs' work.
-claim never uses Storage.set except [kept.keep, kept.record, best.record, sound.toggle]
+claim never uses Storage.set except [kept_plans.keep, kept_hooks.record, best.record, sound.toggle]
 
 view Page() {
   <main class="dark" class.tall={screen.is_tall} on.keydown={keys.press(event)}>

@@ -74,7 +74,9 @@ view BayView(family: Family) {
       id = SlideId { family, lane }
       corner = screen.layout.button(id).minus(screen.layout.bay(family))
       <GameWire id={id}/>
-      <g transform="{move_to(corner)} scale({screen.layout.button_scale})"><SlideButton id={id}/></g>
+      <g transform="{move_to(corner)} scale({screen.layout.button_scale})">
+        <SlideButton id={id}/>
+      </g>
     }
     <Studs/>
     if @aimed is some(seen) {

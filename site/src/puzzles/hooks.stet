@@ -3,10 +3,10 @@ import icons { Icon }
 import ../board/rail { Hanging, Ring, Vacancy }
 import ../rules/hook { Hook }
 import ../rules/puzzle { Puzzle }
-import ./kept
+import ./kept_hooks
 
 pub view HookView(puzzle: Puzzle) {
-  live earned = kept.hook_of(puzzle)
+  live earned = kept_hooks.hook_of(puzzle)
 
   <span
     class="puzzle-hook"

@@ -4,7 +4,8 @@ import ../bending
 import ../board/drawing { hundredths, seconds }
 import ../rules/puzzle { Puzzle }
 import ./hooks { HookView }
-import ./kept
+import ./kept_hooks
+import ./kept_plans
 import ./picker { Picker }
 import ./puzzle_bay { PuzzleBay }
 import ./words { Notice }
@@ -39,7 +40,7 @@ view Heading(puzzle: Puzzle) {
     <dl>
       <div><dt>"Beat"</dt><dd id="beat">{seconds(puzzle.beat_ms)}</dd></div>
       <div><dt>"Par"</dt><dd id="par">{seconds(puzzle.par_ms)}</dd></div>
-      if kept.hook_of(puzzle).best_ms() is some(ms) {
+      if kept_hooks.hook_of(puzzle).best_ms() is some(ms) {
         <div><dt>"Best"</dt><dd id="best-time">"{hundredths(ms)} s"</dd></div>
       }
     </dl>
@@ -56,9 +57,10 @@ view Forecast() {
 }
 
 view NoticeLine() {
+  live has_unsaved = kept_plans.has_unsaved or kept_hooks.has_unsaved
   live notice: Notice = if bending.refused is not none {
     :stranding
-  } else if kept.has_failed and workshop.notice == :usual {
+  } else if @has_unsaved and workshop.notice == :usual {
     :unsaved
   } else {
     workshop.notice

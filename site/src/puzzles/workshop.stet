@@ -5,9 +5,9 @@ import ../rules/forecast { finish_ms }
 import ../rules/game { all_slides }
 import ../rules/plan { Change, Plan }
 import ../rules/puzzle { Puzzle }
-import ../rules/sketch { Sketch }
 import ../sound
-import ./kept
+import ./kept_hooks
+import ./kept_plans
 import ./words { Notice }
 
 // The last bead needs time to reach its place before the result covers it.
@@ -43,29 +43,27 @@ pub fn choose(wanted: Puzzle) {
 
 fn set_out(wanted: Puzzle) {
   stop()
-  @current = Bench(kept.plan_of(wanted))
+  @current = Bench(kept_plans.open(wanted))
 }
 
 // Returns false if the change can't be made.
 pub fn apply(change: Change, drag: Int? = none) -> Bool {
   if modal.is_open { return false }
-  before = Sketch.of(@current.plan)
   refusal = @current.apply(change, drag: drag)
   @notice = words.notice_of(change, refusal)
-  kept.keep(@current.plan, before)
+  kept_plans.keep(@current.plan)
   refusal is none
 }
 
 // Returns false if no step can be taken back.
 pub fn undo() -> Bool {
   // All that it can store is the plan, so hooks and best times are safe from it.
-  claim never uses Storage.set except [kept.keep]
+  claim never uses Storage.set except [kept_plans.keep]
 
   if modal.is_open { return false }
-  before = Sketch.of(@current.plan)
   refusal = @current.undo()
   @notice = words.notice_of_undo(refusal)
-  kept.keep(@current.plan, before)
+  kept_plans.keep(@current.plan)
   refusal is none
 }
 
@@ -86,7 +84,7 @@ pub fn advance(ms: Int) {
   flicked = @current.run?.flicked_count()
   for strung in @current.advance(ms) {
     sound.play(:landed(strung))
-    if strung.is_finished() and @current.run is some(run) { kept.record(run) }
+    if strung.is_finished() and @current.run is some(run) { kept_hooks.record(run) }
   }
 
   if @current.run?.flicked_count() != flicked { sound.play_flick() }
