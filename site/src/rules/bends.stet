@@ -31,6 +31,18 @@ pub fn Bends.bend(edit self, edit game: Game, id: SlideId, take bent: Slide, dra
   claim if result { identical(game.slide(id), bent) } else { identical(game, old game) }
   claim @steps.follows(old @steps, shaped(old game, id), shaped(game, id), drag)
 
+  // No other slide changes, and nor does any bead or necklace.
+  claim every other: SlideId {
+    other == id or identical(game.slide(other), (old game).slide(other))
+  }
+
+  claim game.now == old game.now and identical(game.hopper, old game.hopper)
+  claim identical(game.rail, old game.rail)
+  claim every family: Family {
+    identical(game.bay(family).riders, (old game).bay(family).riders)
+      and identical(game.bay(family).necklace, (old game).bay(family).necklace)
+  }
+
   before = shaped(game, id)
   if not game.bend(id, bent) { return false }
   @steps.record(before, shaped(game, id), drag)
