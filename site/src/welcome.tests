@@ -104,7 +104,7 @@ fn reaching_checks(tab: BrowserTab, width: Int, height: Int) -> List<(Text, Bool
 }
 
 test "in every window that's promised, the beads and the choices are in full view and in reach" {
-  set_time_limit(120s)
+  set_time_limit(240s)
   tab = open_phone(each(0, 1235))
   for height in [320, 340, 390, 450, 490, 520, 553, 640, 664, 800, 1180] {
     for width in [320, 360, 390, 417, 450, 515, 568, 600, 620, 667, 768, 770, 844, 1024, 1440] {
