@@ -1,6 +1,7 @@
 import test_tabs { css, open_tab, wait }
 import ../reading { attribute, pattern, press_up, straight, tray }
-import ./playing { choose, forecast_words, foretold, open_puzzle, queued }
+import ../rules/point { Point }
+import ./playing { choose, drag, forecast_words, foretold, open_puzzle, queued, run }
 
 with test_tabs
 
@@ -45,6 +46,19 @@ test "a forecast leads with its mistake, and speaks of par only once every place
 
   press_up(tab)
   expect forecast_words(tab) == ["It finishes at 7.86 s, within par.", "Every place is right."]
+}
+
+test "the example in README.md makes par in puzzle 1, just as it's told" {
+  set_time_limit(120s)
+  tab = open_tab("/")
+  tab.set_frame_rate(10)
+  tab.click("Puzzles")
+  tab.click("Hint")
+  expect forecast_words(tab)[1].starts_with("The heart is 0.71 s too late.")
+  drag(tab, :silver, :upper, Point(0.0, 0.0))
+  tab.press("up")
+  expect forecast_words(tab)[0] == "It finishes at 7.86 s, within par."
+  expect run(tab) == ["Solved, and you made par", "7.86 s"]
 }
 
 test "fixed and closed slides have signs on them" {
