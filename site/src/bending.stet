@@ -29,7 +29,8 @@ pub live holder: Int? = @held?.pointer_id
 pub fn handle_place(grip: Grip) -> Point { grip.place_on(slide_of(grip.slide)) }
 
 pub fn look_at(grip: Grip?) {
-  @gripped = grip
+  // Setting it again at every move of the pointer would wake all that reads it.
+  if grip != @gripped { @gripped = grip }
   @refused = none
 }
 
